@@ -1,0 +1,42 @@
+// Lets the tests write a sequence as the textbooks do, with one character for each symbol.
+
+import lsystem { Generation, Growth, Rewrite, Sequence, Site, Token }
+
+pub fn parse(text: Str) -> Sequence<Char> {
+  var tokens = List<Token<Char>>()
+  for letter in text.chars {
+    tokens.push(match letter {
+      '[' => :open
+      ']' => :close
+      else => :symbol(letter)
+    })
+  }
+
+  Sequence.from_tokens(tokens) catch e { panic("{e}") }
+}
+
+pub fn spell(generation: Generation<Char>) -> Text { "{generation}".replace(" ", "") }
+
+pub fn start(text: Str, size_limit: Size = 1000) -> Growth<Char> {
+  Growth.new(parse(text), size_limit) catch e { panic("{e}") }
+}
+
+// The rule that replaces one letter, and keeps the others.
+pub fn replacing(site: Site<Char>, letter: Char, replacement: Str) -> Rewrite<Char> {
+  if site.symbol == letter { :replace(parse(replacement)) } else { :keep }
+}
+
+// Takes some steps, and returns the text of each new generation.
+pub fn grow(
+  edit growth: Growth<Char>,
+  steps: Int,
+  rules: fn(Site<Char>) -> Rewrite<Char>,
+) -> List<Text> {
+  var texts = List<Text>()
+  for _ in 0..steps {
+    growth.step(rules)
+    texts.push(spell(growth.latest()))
+  }
+
+  texts
+}
