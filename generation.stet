@@ -1,10 +1,11 @@
 // One generation of a growth, and the symbols in it.
 
+import ./branching { Branching }
 import ./sequence { Sequence, Token }
 
 // A generation, borrowed from its Growth.
 pub type Generation<S: Owned + Copy> {
-  history: [Sequence<S>],
+  history: [Branching<S>],
   pub readonly number: Size,  // The starting sequence is generation 0.
 } where number < history.size
 
@@ -15,11 +16,13 @@ pub type Site<S: Owned + Copy> {
   pub readonly symbol: read S,
 }
 
-internal fn Generation.new(history: [Sequence<S>], number: Size) -> Generation<S> {
+internal fn Generation.new(history: [Branching<S>], number: Size) -> Generation<S> {
   Generation { history, number }
 }
 
-pub fn Generation.sequence(self) -> read Sequence<S> { @history[@number] }
+fn Generation.branching(self) -> read Branching<S> { @history[@number] }
+
+pub fn Generation.sequence(self) -> read Sequence<S> { @branching().sequence }
 
 // Returns the symbols and brackets, from the root toward the tips.
 pub fn Generation.tokens(self) -> [Token<S>] { @sequence().tokens }
@@ -28,6 +31,11 @@ pub fn Generation.tokens(self) -> [Token<S>] { @sequence().tokens }
 pub fn Generation.site(self, index: Int) -> Site<S>? {
   :symbol(symbol) = try @tokens().get(index) else return none
   Site { generation: self, index, symbol }
+}
+
+// Returns the site at an index that a link gave.
+fn Generation.linked_site(self, index: Size) -> Site<S> {
+  @site(index) else panic("a link leads to a symbol")
 }
 
 // Returns all the symbols, in order.
@@ -42,4 +50,40 @@ pub fn Generation.sites(self) -> List<Site<S>> {
 
 Generation<S: Owned + Copy + Shown> is Shown {
   fn text(self) -> Text { "{@sequence()}" }
+}
+
+// Returns the symbol that this one stands on. In `A [ B ] [ C ] D`, that's A for each of B, C and
+// D.
+pub fn Site.toward_root(self) -> Site<S>? { @toward_root_where(_ => true) }
+
+// Returns the symbols that stand on this one, in order. In `A [ B C ] [ D ] E F`, those of A are B,
+// D and E.
+pub fn Site.toward_tips(self) -> List<Site<S>> { @toward_tips_where(_ => true) }
+
+// Returns the next symbol on this one's own axis, passing over side branches. In `A [ B ] C`,
+// that's C for A, and none for B.
+pub fn Site.ahead(self) -> Site<S>? { @ahead_where(_ => true) }
+
+// The next three look past the symbols that aren't wanted, such as turns, as if they weren't there.
+// Each takes time in proportion to how many it looks past.
+
+// Returns the nearest wanted symbol on the path to the root.
+pub fn Site.toward_root_where(self, is_wanted: fn(S) -> Bool) -> Site<S>? {
+  from self
+
+  @generation.linked_site(try @generation.branching().toward_root(@index, is_wanted))
+}
+
+// Returns the nearest wanted symbol on each path to a tip, in order and once each.
+pub fn Site.toward_tips_where(self, is_wanted: fn(S) -> Bool) -> List<Site<S>> {
+  from self
+
+  @generation.branching().toward_tips(@index, is_wanted).map(at => @generation.linked_site(at))
+}
+
+// Returns the next wanted symbol on this one's own axis.
+pub fn Site.ahead_where(self, is_wanted: fn(S) -> Bool) -> Site<S>? {
+  from self
+
+  @generation.linked_site(try @generation.branching().ahead(@index, is_wanted))
 }

@@ -2,6 +2,7 @@
 
 pub module
 
+import ./branching { Branching }
 import ./generation
 import ./sequence
 
@@ -24,16 +25,16 @@ TooLarge is Shown {
 }
 
 // A starting sequence, and every generation that has been grown from it.
-pub type Growth<S: Owned + Copy> { history: List<Sequence<S>>, pub readonly size_limit: Size }
+pub type Growth<S: Owned + Copy> { history: List<Branching<S>>, pub readonly size_limit: Size }
   claim @history.size > 0
-  claim every grown in @history { grown.tokens.size <= @size_limit }
+  claim every grown in @history { grown.tokens().size <= @size_limit }
 
 // No generation, including the start, may have more than `size_limit` symbols and brackets.
 pub fn Growth.new(take start: Sequence<S>, size_limit: Size) -> Growth<S> fails TooLarge {
   claim fails == (old start.tokens.size > size_limit)
 
   if start.tokens.size > size_limit { fail TooLarge { size_limit } }
-  Growth { history: [start], size_limit }
+  Growth { history: [Branching(start)], size_limit }
 }
 
 pub fn Growth.latest(self) -> Generation<S> { Generation.new(@history, @history.size - 1) }
@@ -50,7 +51,7 @@ pub fn Growth.step<S: Owned + Copy, E>(edit self, rules: fn(Site<S>) -> Rewrite<
   claim if fails { identical(self, old self) }
 
   next = successor(@latest(), @size_limit, rules)
-  @history.push(next)
+  @history.push(Branching(next))
 }
 
 fn successor<S: Owned + Copy, E>(
