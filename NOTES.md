@@ -13,3 +13,7 @@
 5. A cut removes the rest of its own branch, and nothing else.
 6. Every symbol after the start leads back to the one that it came from.
 7. Alternatives are picked in proportion to my weights, and the same seed grows the same thing.
+
+## Other rules
+- A step drops the brackets of every branch that has no symbols, whether it was cut, erased or written that way by a rule. The starting sequence is kept as it's given.
+- The rules aren't asked about symbols that a cut has removed, though other rules still see them as context in that step.

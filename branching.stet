@@ -54,6 +54,9 @@ fn find_ends<S>(tokens: [Token<S>]) -> List<Size> {
 
 pub fn Branching.tokens(self) -> [Token<S>] { @sequence.tokens }
 
+// Returns the index just after the last token in the branch that `index` is in.
+pub fn Branching.branch_end(self, index: Size) -> Size { @ends[index] }
+
 // Returns the index of the nearest wanted symbol on the path from `index` to the root.
 pub fn Branching.toward_root(self, index: Size, is_wanted: fn(S) -> Bool) -> Size? {
   var at = @below[index]

@@ -33,6 +33,8 @@ pub fn Generation.site(self, index: Int) -> Site<S>? {
   Site { generation: self, index, symbol }
 }
 
+internal fn Generation.branch_end(self, index: Size) -> Size { @branching().branch_end(index) }
+
 // Returns the site at an index that a link gave.
 fn Generation.linked_site(self, index: Size) -> Site<S> {
   @site(index) else panic("a link leads to a symbol")

@@ -3,6 +3,7 @@
 pub module
 
 import ./branching { Branching }
+import ./draft { Draft }
 import ./generation
 import ./sequence
 
@@ -11,18 +12,14 @@ pub type Sequence<S: Owned + Copy> = sequence.Sequence<S>
 pub type Unbalanced = sequence.Unbalanced
 pub type Generation<S: Owned + Copy> = generation.Generation<S>
 pub type Site<S: Owned + Copy> = generation.Site<S>
+pub type TooLarge = draft.TooLarge
 
 // What a rule does with a symbol.
-pub type Rewrite<S: Owned + Copy> = keep | replace(Sequence<S>)
-
-// A generation would have had more symbols and brackets than the limit.
-pub data TooLarge { size_limit: Size }
-
-TooLarge is Shown {
-  fn text(self) -> Text {
-    "the generation would have more symbols and brackets than its size_limit of {@size_limit}"
-  }
-}
+pub type Rewrite<S: Owned + Copy> =
+  | keep
+  | replace(Sequence<S>)  // An empty sequence removes just this symbol.
+  | cut  // Removes this symbol and the rest of its branch, with the side branches that grow there.
+  | cut_after(Sequence<S>)  // Cuts in the same way, and leaves this sequence as the stump.
 
 // A starting sequence, and every generation that has been grown from it.
 pub type Growth<S: Owned + Copy> { history: List<Branching<S>>, pub readonly size_limit: Size }
@@ -44,8 +41,9 @@ pub fn Growth.generation(self, number: Int) -> Generation<S>? {
   if 0 <= number < @history.size { Generation.new(@history, number) } else { none }
 }
 
-// Grows one generation, by asking `rules` what becomes of each symbol of the latest one. If the
-// step is refused, or `rules` fails, nothing changes.
+// Grows one generation, by asking `rules` what becomes of each symbol of the latest one, in order,
+// apart from those that have been cut off. If the step is refused, or `rules` fails, nothing
+// changes.
 pub fn Growth.step<S: Owned + Copy, E>(edit self, rules: fn(Site<S>) -> Rewrite<S> fails E)
     fails E | TooLarge {
   claim if fails { identical(self, old self) }
@@ -59,16 +57,17 @@ fn successor<S: Owned + Copy, E>(
   size_limit: Size,
   rules: fn(Site<S>) -> Rewrite<S> fails E,
 ) -> Sequence<S> {
-  var tokens = List<Token<S>>()
-  for index, token in current.tokens() {
-    if current.site(index) is some(site) and rules(site) is :replace(replacement) {
-      tokens.extend(replacement.tokens)
-    } else {
-      tokens.push(token)
+  var next = Draft<S>.new(size_limit), index = 0
+  while index < current.tokens().size {
+    rewrite: Rewrite<S> = if current.site(index) is some(site) { rules(site) } else { :keep }
+    match rewrite {
+      :keep => next.add(current.tokens()[index])
+      :replace(replacement) | :cut_after(replacement) => next.add_all(replacement)
+      :cut => {}
     }
 
-    if tokens.size > size_limit { fail TooLarge { size_limit } }
+    index = if rewrite is :cut | :cut_after(_) { current.branch_end(index) } else { index + 1 }
   }
 
-  Sequence.from_tokens(tokens) catch _ { panic("balanced replacements keep a sequence balanced") }
+  next.finish()
 }
