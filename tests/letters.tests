@@ -17,8 +17,8 @@ pub fn parse(text: Str) -> Sequence<Char> {
 
 pub fn spell(generation: Generation<Char>) -> Text { "{generation}".replace(" ", "") }
 
-pub fn start(text: Str, size_limit: Size = 1000) -> Growth<Char> {
-  Growth.new(parse(text), size_limit) catch e { panic("{e}") }
+pub fn start(text: Str, size_limit: Size = 1000, seed: Int = 0) -> Growth<Char> {
+  Growth.new(parse(text), size_limit, seed) catch e { panic("{e}") }
 }
 
 // The rule that replaces one letter, and keeps the others.

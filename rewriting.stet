@@ -1,0 +1,73 @@
+// Applies the user's rules to one generation.
+
+import random { Rng }
+import ./draft { Draft }
+import ./generation { Generation, Site }
+import ./sequence { Sequence }
+
+// What a rule does with a symbol.
+pub type Rewrite<S: Owned + Copy> =
+  | keep
+  | replace(Sequence<S>)  // An empty sequence removes just this symbol.
+  | cut  // Removes this symbol and the rest of its branch, with the side branches that grow there.
+  | cut_after(Sequence<S>)  // Cuts in the same way, and leaves this sequence as the stump.
+  | one_of(List<(F64, Rewrite<S>)>)  // Picks one at random, in proportion to its weight.
+
+// The alternatives for the symbol at `index` in the latest generation can't be picked from.
+pub data BadWeights { index: Size, weights: List<F64> }
+
+BadWeights is Shown {
+  fn text(self) -> Text {
+    "the weights {@weights} for the symbol at index {@index} need a finite total above 0, and none may be negative"
+  }
+}
+
+// Returns the generation that follows `current`.
+pub fn successor<S: Owned + Copy, E>(
+  current: Generation<S>,
+  size_limit: Size,
+  edit rng: Rng,
+  rules: fn(Site<S>) -> Rewrite<S> fails E,
+) -> Sequence<S> {
+  var next = Draft<S>.new(size_limit), index = 0
+  while index < current.tokens().size {
+    if current.site(index) is some(site) {
+      index = apply(rules(site), site, edit next, edit rng)
+    } else {
+      next.add(current.tokens()[index])
+      index += 1
+    }
+  }
+
+  next.finish()
+}
+
+// Writes what becomes of a symbol, and returns the index of the next token that isn't cut off.
+fn apply<S: Owned + Copy>(
+  rewrite: Rewrite<S>,
+  site: Site<S>,
+  edit next: Draft<S>,
+  edit rng: Rng,
+) -> Size {
+  match rewrite {
+    :keep => next.add(:symbol(site.symbol))
+    :replace(replacement) | :cut_after(replacement) => next.add_all(replacement)
+    :cut => {}
+    :one_of(alternatives) => {
+      weights = alternatives.map(((weight, _)) => weight)
+      picked = pick(weights, edit rng) else fail BadWeights { index: site.index, weights }
+      return apply(alternatives[picked].1, site, edit next, edit rng)
+    }
+  }
+
+  if rewrite is :cut | :cut_after(_) {
+    site.generation.branch_end(site.index)
+  } else {
+    site.index + 1
+  }
+}
+
+// `weighted` would count a negative or NaN weight as 0, and so hide a slip in the user's formula.
+fn pick(weights: [F64], edit rng: Rng) -> Size? {
+  if weights.all(weight => weight >= 0.0) { try rng.weighted(weights) } else { none }
+}
