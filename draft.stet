@@ -1,5 +1,7 @@
 // The next generation, while a step is writing it.
 
+import ./branching { Branching }
+import ./generation { Stage }
 import ./sequence { Sequence, Token }
 
 // A generation would have had more symbols and brackets than the limit.
@@ -11,14 +13,15 @@ TooLarge is Shown {
   }
 }
 
-pub type Draft<S: Owned + Copy> { tokens: List<Token<S>>, size_limit: Size }
+pub type Draft<S: Owned + Copy> { tokens: List<Token<S>>, parents: List<Size>, size_limit: Size }
 
-pub fn Draft.new(size_limit: Size) -> Draft<S> { Draft { tokens: [], size_limit } }
+pub fn Draft.new(size_limit: Size) -> Draft<S> { Draft { tokens: [], parents: [], size_limit } }
 
 // Adds a token, unless it closes a branch with nothing in it. That branch is dropped.
-pub fn Draft.add(edit self, take token: Token<S>) fails TooLarge {
+pub fn Draft.add(edit self, take token: Token<S>, parent: Size) fails TooLarge {
   if token is :close and @tokens.last() is some(:open) {
     _ = @tokens.pop()
+    _ = @parents.pop()
     return
   }
 
@@ -28,12 +31,17 @@ pub fn Draft.add(edit self, take token: Token<S>) fails TooLarge {
   }
 
   @tokens.push(token)
+  @parents.push(parent)
 }
 
-pub fn Draft.add_all(edit self, replacement: Sequence<S>) fails TooLarge {
-  for token in replacement.tokens { @add(token) }
+pub fn Draft.add_all(edit self, replacement: Sequence<S>, parent: Size) fails TooLarge {
+  for token in replacement.tokens { @add(token, parent) }
 }
 
-pub fn Draft.finish(take self) -> Sequence<S> {
-  Sequence.from_tokens(take @tokens) catch _ { panic("rewriting keeps a sequence balanced") }
+pub fn Draft.finish(take self) -> Stage<S> {
+  sequence = Sequence.from_tokens(take @tokens) catch _ {
+    panic("rewriting keeps a sequence balanced")
+  }
+
+  Stage { branching: Branching(sequence), parents: take @parents }
 }

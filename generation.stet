@@ -3,9 +3,17 @@
 import ./branching { Branching }
 import ./sequence { Sequence, Token }
 
+// What a Growth stores for each generation.
+pub data Stage<S: Owned + Copy> {
+  branching: Branching<S>,
+
+  // For each token, the index of the one that it came from in the stage before. The start has none.
+  parents: List<Size>,
+}
+
 // A generation, borrowed from its Growth.
 pub type Generation<S: Owned + Copy> {
-  history: [Branching<S>],
+  history: [Stage<S>],
   pub readonly number: Size,  // The starting sequence is generation 0.
 } where number < history.size
 
@@ -16,11 +24,11 @@ pub type Site<S: Owned + Copy> {
   pub readonly symbol: read S,
 }
 
-internal fn Generation.new(history: [Branching<S>], number: Size) -> Generation<S> {
+internal fn Generation.new(history: [Stage<S>], number: Size) -> Generation<S> {
   Generation { history, number }
 }
 
-fn Generation.branching(self) -> read Branching<S> { @history[@number] }
+fn Generation.branching(self) -> read Branching<S> { @history[@number].branching }
 
 pub fn Generation.sequence(self) -> read Sequence<S> { @branching().sequence }
 
@@ -52,6 +60,26 @@ pub fn Generation.sites(self) -> List<Site<S>> {
 
 Generation<S: Owned + Copy + Shown> is Shown {
   fn text(self) -> Text { "{@sequence()}" }
+}
+
+// Returns the symbol of the generation before that this one came from, by being kept or written in
+// its place. A symbol of the start has none.
+pub fn Site.parent(self) -> Site<S>? {
+  Generation { history, number } = @generation
+  if number == 0 { return none }
+
+  Generation { history, number: number - 1 }.linked_site(history[number].parents[@index])
+}
+
+// Returns the parent, its parent and so on, back to a symbol of the start.
+pub fn Site.ancestors(self) -> List<Site<S>> {
+  var ancestors = List<Site<S>>(), site = self
+  while site.parent() is some(parent) {
+    ancestors.push(parent)
+    site = parent
+  }
+
+  ancestors
 }
 
 // Returns the symbol that this one stands on. In `A [ B ] [ C ] D`, that's A for each of B, C and

@@ -5,7 +5,7 @@ pub module
 import random
 import ./branching { Branching }
 import ./draft
-import ./generation
+import ./generation { Stage }
 import ./rewriting
 import ./sequence
 
@@ -20,12 +20,12 @@ pub type BadWeights = rewriting.BadWeights
 
 // A starting sequence, and every generation that has been grown from it.
 pub type Growth<S: Owned + Copy> {
-  history: List<Branching<S>>,
+  history: List<Stage<S>>,
   pub readonly size_limit: Size,
   pub readonly seed: Int,
 }
   claim @history.size > 0
-  claim every grown in @history { grown.tokens().size <= @size_limit }
+  claim every stage in @history { stage.branching.tokens().size <= @size_limit }
 
 // No generation, including the start, may have more than `size_limit` symbols and brackets. The
 // seed decides which alternatives are picked.
@@ -34,7 +34,7 @@ pub fn Growth.new(take start: Sequence<S>, size_limit: Size, seed: Int = 0) -> G
   claim fails == (old start.tokens.size > size_limit)
 
   if start.tokens.size > size_limit { fail TooLarge { size_limit } }
-  Growth { history: [Branching(start)], size_limit, seed }
+  Growth { history: [Stage { branching: Branching(start), parents: [] }], size_limit, seed }
 }
 
 pub fn Growth.latest(self) -> Generation<S> { Generation.new(@history, @history.size - 1) }
@@ -54,5 +54,5 @@ pub fn Growth.step<S: Owned + Copy, E>(edit self, rules: fn(Site<S>) -> Rewrite<
   // Each generation has its own random numbers, so a step that's refused doesn't use any up.
   var rng = random.stream(@seed, @history.size)
   next = rewriting.successor(@latest(), @size_limit, edit rng, rules)
-  @history.push(Branching(next))
+  @history.push(next)
 }

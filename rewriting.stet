@@ -2,7 +2,7 @@
 
 import random { Rng }
 import ./draft { Draft }
-import ./generation { Generation, Site }
+import ./generation { Generation, Site, Stage }
 import ./sequence { Sequence }
 
 // What a rule does with a symbol.
@@ -28,13 +28,13 @@ pub fn successor<S: Owned + Copy, E>(
   size_limit: Size,
   edit rng: Rng,
   rules: fn(Site<S>) -> Rewrite<S> fails E,
-) -> Sequence<S> {
+) -> Stage<S> {
   var next = Draft<S>.new(size_limit), index = 0
   while index < current.tokens().size {
     if current.site(index) is some(site) {
       index = apply(rules(site), site, edit next, edit rng)
     } else {
-      next.add(current.tokens()[index])
+      next.add(current.tokens()[index], parent: index)
       index += 1
     }
   }
@@ -50,8 +50,8 @@ fn apply<S: Owned + Copy>(
   edit rng: Rng,
 ) -> Size {
   match rewrite {
-    :keep => next.add(:symbol(site.symbol))
-    :replace(replacement) | :cut_after(replacement) => next.add_all(replacement)
+    :keep => next.add(:symbol(site.symbol), parent: site.index)
+    :replace(replacement) | :cut_after(replacement) => next.add_all(replacement, parent: site.index)
     :cut => {}
     :one_of(alternatives) => {
       weights = alternatives.map(((weight, _)) => weight)

@@ -1,0 +1,52 @@
+import lsystem { Generation, Rewrite, Site }
+import ./letters { grow, parse, replacing, start }
+
+// Returns each symbol with the index of its parent, as in "a<0 b<2".
+fn parents(generation: Generation<Char>) -> Text {
+  generation.sites()
+    .map(site => {
+      "{site.symbol}<{site.parent().map(parent => "{parent.index}") else "-"}"
+    })
+    .join(" ")
+}
+
+test "the start has no parents" {
+  growth = start("a[b]")
+  expect parents(growth.latest()) == "a<- b<-"
+  expect growth.latest().sites()[0].ancestors().is_empty()
+}
+
+test "a symbol's parent is the one that was replaced or kept" {
+  var growth = start("X[aX]")
+  growth.step(site => replacing(site, 'X', "b[c]"))
+  expect parents(growth.latest()) == "b<0 c<0 a<2 b<3 c<3"
+}
+
+test "parents stay right after cuts and dropped brackets" {
+  var growth = start("[[%a]]b[!c]d")
+  growth.step(site => match site.symbol {
+    '%' => :cut
+    '!' => :one_of([(1.0, :cut_after(parse("[]s")))])
+    else => :keep
+  })
+
+  expect parents(growth.latest()) == "b<6 s<8 d<11"
+}
+
+test "a symbol is traced back to the start, from any generation" {
+  var growth = start("AB")
+  expect grow(edit growth, 3, site => :replace(parse(if site.symbol == 'A' { "AB" } else { "A" })))
+    == ["ABA", "ABAAB", "ABAABABA"]
+
+  line = (try growth.latest().site(7)).ancestors()
+  expect line.map(site => (site.generation.number, site.index, site.symbol))
+    == [(2, 4, 'B'), (1, 2, 'A'), (0, 1, 'B')]
+  expect parents(try growth.generation(1)) == "A<0 B<0 A<1"
+}
+
+test "a rule can ask where its symbol came from" {
+  var growth = start("AB")
+  growth.step(_ => :replace(parse("x")))
+  expect grow(edit growth, 1, site => if site.parent()?.symbol == 'B' { :cut } else { :keep })
+    == ["x"]
+}
