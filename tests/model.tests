@@ -1,0 +1,188 @@
+// Compares the package with a slow model, which works on real trees and calls none of its code.
+
+import lsystem { Rewrite, Site, TooLarge }
+import ./letters { parse, spell, start }
+
+// A symbol knows its index in the text.
+type Node = symbol(Int, Char) | branch(List<Node>)
+
+// Reads an axis, up to its closing bracket or the end of the text.
+fn read_axis(text: Str, edit at: Int) -> List<Node> {
+  var axis = List<Node>()
+  while at < text.size {
+    letter = Char(text[at])
+    at += 1
+    if letter == ']' { break }
+    axis.push(
+      if letter == '[' { :branch(read_axis(text, edit at)) } else { :symbol(at - 1, letter) }
+    )
+  }
+
+  axis
+}
+
+fn tree(text: Str) -> List<Node> {
+  var at = 0
+  read_axis(text, edit at)
+}
+
+// Every balanced text of exactly this size that's made of a, b and brackets.
+fn all_texts(size: Int) -> List<Text> {
+  if size == 0 { return [""] }
+
+  var texts = all_texts(size - 1).flat_map(rest => ["a" + rest, "b" + rest].list())
+  for inner_size in 0..size - 1 {
+    for inner in all_texts(inner_size) {
+      for rest in all_texts(size - 2 - inner_size) { texts.push("[{inner}]{rest}") }
+    }
+  }
+
+  texts
+}
+
+data Context { index: Int, below: Int?, above: List<Int>, ahead: Int? }
+
+// Returns the context of each symbol on an axis or its branches, if only `wanted` letters count.
+fn contexts(axis: [Node], base: Int?, wanted: Str) -> List<Context> {
+  var all = List<Context>(), below = base
+  for at, node in axis {
+    match node {
+      :branch(side) => all.append(contexts(side, below, wanted))
+      :symbol(index, _) => {
+        rest = axis[at + 1..]
+        ahead = rest.filter_map(next => wanted_index(next, wanted)).first()
+        all.push(Context { index, below, above: lowest(rest, wanted), ahead })
+        if wanted_index(node, wanted) is not none { below = index }
+      }
+    }
+  }
+
+  all
+}
+
+fn wanted_index(node: Node, wanted: Str) -> Int? {
+  if node is :symbol(index, letter) and wanted.contains("{letter}") { index } else { none }
+}
+
+// The first wanted symbol on each way up an axis.
+fn lowest(axis: [Node], wanted: Str) -> List<Int> {
+  [first, ..] = axis else return []
+  if wanted_index(first, wanted) is some(index) { return [index] }
+  if first is :branch(side) { return lowest(side, wanted) + lowest(axis[1..], wanted) }
+  lowest(axis[1..], wanted)
+}
+
+test "context agrees with the model on every small tree" {
+  for text in all_texts(each(0..=8)) {
+    growth = start(text)
+    sites = growth.latest().sites()
+    expect contexts(tree(text), none, "ab") == sites.map(site => Context {
+      index: site.index,
+      below: site.toward_root()?.index,
+      above: site.toward_tips().map(tip => Int(tip.index)),
+      ahead: site.ahead()?.index,
+    })
+
+    expect contexts(tree(text), none, "a") == sites.map(site => Context {
+      index: site.index,
+      below: site.toward_root_where(letter => letter == 'a')?.index,
+      above: site.toward_tips_where(letter => letter == 'a').map(tip => Int(tip.index)),
+      ahead: site.ahead_where(letter => letter == 'a')?.index,
+    })
+  }
+}
+
+// A stump or a replacement is written in `text`. Without one, the symbol stays or goes.
+table Fate | text: Str? | cuts: Bool {
+  keep     | none       | false
+  erase    | ""         | false
+  double   | "ab"       | false
+  fork     | "[a][b]"   | false
+  nest     | "b[[a]]"   | false
+  hollow   | "[[]]"     | false
+  cut      | none       | true
+  stump    | "b[a]"     | true
+}
+
+fn fate_at(fates: [Fate], index: Int) -> Fate {
+  if fates.is_empty() { :keep } else { fates[index % fates.size] }
+}
+
+// Gives each symbol of a replacement the index of its parent.
+fn stamped(axis: [Node], parent: Int) -> List<Node> {
+  axis.map(node => match node {
+    :symbol(_, letter) => :symbol(parent, letter)
+    :branch(side) => :branch(stamped(side, parent))
+  })
+}
+
+fn rewritten(axis: [Node], fates: [Fate]) -> List<Node> {
+  var next = List<Node>()
+  for node in axis {
+    match node {
+      :branch(side) => next.push(:branch(rewritten(side, fates)))
+      :symbol(index, _) => {
+        fate = fate_at(fates, index)
+        if fate is :keep { next.push(node) }
+        if fate.text is some(text) { next.append(stamped(tree(text), index)) }
+        if fate.cuts { break }
+      }
+    }
+  }
+
+  next
+}
+
+// Writes a tree without its empty branches, and lists the indexes that its symbols hold.
+fn written(axis: [Node], edit indexes: List<Int>) -> Text {
+  var text = ""
+  for node in axis {
+    match node {
+      :symbol(index, letter) => {
+        text.push_char(letter)
+        indexes.push(index)
+      }
+      :branch(side) => {
+        inner = written(side, edit indexes)
+        if not inner.is_empty() { text.add("[{inner}]") }
+      }
+    }
+  }
+
+  text
+}
+
+fn rewrite_for(fate: Fate) -> Rewrite<Char> {
+  text = fate.text else return if fate.cuts { :cut } else { :keep }
+  if fate.cuts { :cut_after(parse(text)) } else { :replace(parse(text)) }
+}
+
+fn check_steps(first: Str, size_limit: Size, steps: [List<Fate>]) {
+  var growth = start(first, size_limit), texts: List<Text> = [first]
+  for fates in steps {
+    var parents = List<Int>()
+    next = written(rewritten(tree(texts[texts.size - 1]), fates), edit parents)
+    if next.size > size_limit {
+      expect growth.step(site => rewrite_for(fate_at(fates, site.index))) fails TooLarge { .. }
+    } else {
+      growth.step(site => rewrite_for(fate_at(fates, site.index)))
+      expect growth.latest().sites().map(site => site.parent()?.index else -1) == parents
+      texts.push(next)
+    }
+
+    expect growth.latest().number == texts.size - 1
+    for number, text in texts { expect growth.generation(number).map(spell) == text }
+  }
+}
+
+test "a step agrees with the model on every small tree, with every pair of fates" {
+  fates: List<Fate> = [each(Fate.all), :keep, each(Fate.all)]
+  for size in 0..=5 {
+    for text in all_texts(size) { check_steps(text, size_limit: 8, steps: [fates]) }
+  }
+}
+
+test "many steps agree with the model" (spare: u8, steps: List<List<Fate>>) {
+  first = "a[b[a]b][[a]b]ab[a]"
+  check_steps(first, first.size + spare, steps)
+}
