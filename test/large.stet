@@ -1,0 +1,50 @@
+// Grows millions of symbols, and then thousands of generations, in a built program.
+
+import lsystem { Growth, Rewrite, Sequence, Site, TooLarge }
+
+type Part = bud | stem(Int)
+
+// Each bud forks in two, and each stem counts the stems between it and the root.
+fn fork(site: Site<Part>) -> Rewrite<Part> {
+  if site.symbol is not :bud { return :keep }
+
+  height = if site.toward_root()?.symbol is some(:stem(below)) { below + 1 } else { 0 }
+  :replace(Sequence<Part>([:stem(height)]).branch([:bud]).then([:bud]))
+}
+
+fn check(holds: Bool, what: Str) {
+  if not holds { panic("it's false that {what}") }
+}
+
+fn grow_wide(steps: Int) {
+  size = 4 * 2.pow(steps) - 3
+  var growth = Growth.new(Sequence<Part>([:bud]), size_limit: size)
+  for _ in 0..steps { growth.step(fork) }
+
+  growth.step(fork) catch TooLarge(_) {}
+  latest = growth.latest()
+  check(latest.number == steps and latest.tokens().size == size, "only the last step was refused")
+
+  tip = latest.site(size - 1) else panic("the last token is a bud")
+  check(tip.toward_root()?.symbol == :stem(steps - 1), "the last bud stands on the highest stem")
+  check(tip.ancestors().size == steps, "the last bud has an ancestor in each generation")
+}
+
+// A signal runs down a filament, by one symbol in each generation.
+fn grow_long(steps: Int) {
+  var growth = Growth.new(Sequence(List.filled(steps, false)).then([true]), size_limit: steps + 1)
+  for _ in 0..steps {
+    growth.step(site => if site.ahead()?.symbol == true {
+      :replace(Sequence([true]))
+    } else {
+      :keep
+    })
+  }
+
+  check(growth.latest().sites().all(site => site.symbol), "the signal has reached the root")
+}
+
+fn main() {
+  grow_wide(20)
+  grow_long(2000)
+}
