@@ -1,7 +1,7 @@
 // Where each branch ends and what each symbol stands on, so that a rule finds its context without
 // counting brackets.
 
-import ./sequence { Sequence, Token }
+import ./sequence { Sequence, Token, depth, is_balanced }
 
 // A sequence with the links of its branch structure.
 pub type Branching<S: Owned + Copy> {
@@ -15,10 +15,14 @@ pub type Branching<S: Owned + Copy> {
   // branch.
   ends: List<Size>,
 }
+  claim @ends.size == @sequence.tokens.size + 1
+  claim every index, end in @ends { is_branch_end(@sequence.tokens, index, end) }
 
 const no_symbol = -1
 
 pub fn Branching.new(take sequence: Sequence<S>) -> Branching<S> {
+  claim identical(result.sequence, old sequence)
+
   below = link_to_root(sequence.tokens)
   ends = find_ends(sequence.tokens)
   Branching { sequence, below, ends }
@@ -40,8 +44,14 @@ fn link_to_root<S>(tokens: [Token<S>]) -> List<Int> {
 }
 
 fn find_ends<S>(tokens: [Token<S>]) -> List<Size> {
+  proved require is_balanced(tokens)
+  claim result.size == tokens.size + 1
+  claim every index, end in result { is_branch_end(tokens, index, end) }
+
   var ends = List<Size>.filled(tokens.size + 1, tokens.size)
   for index in reverse 0..tokens.size {
+    invariant every done in index..=tokens.size { is_branch_end(tokens, done, ends[done]) }
+
     ends[index] = match tokens[index] {
       :symbol(_) => ends[index + 1]
       :open => ends[ends[index + 1] + 1]
@@ -55,7 +65,11 @@ fn find_ends<S>(tokens: [Token<S>]) -> List<Size> {
 pub fn Branching.tokens(self) -> [Token<S>] { @sequence.tokens }
 
 // Returns the index just after the last token in the branch that `index` is in.
-pub fn Branching.branch_end(self, index: Size) -> Size { @ends[index] }
+pub fn Branching.branch_end(self, index: Size) -> Size {
+  claim is_branch_end(@tokens(), index, result)
+
+  @ends[index]
+}
 
 // Returns the index of the nearest wanted symbol on the path from `index` to the root.
 pub fn Branching.toward_root(self, index: Size, is_wanted: fn(S) -> Bool) -> Size? {
@@ -92,4 +106,17 @@ pub fn Branching.ahead(self, index: Size, is_wanted: fn(S) -> Bool) -> Size? {
   }
 
   none
+}
+
+// Whether the branch that `start` is in, or the main axis, stays open all the way to `end`.
+pub spec fn stays_open<S>(tokens: [Token<S>], start: Int, end: Int) -> Bool {
+  0 <= start <= end <= tokens.size
+    and every at in start..=end { depth(tokens, at) >= depth(tokens, start) }
+}
+
+// Whether the branch that `index` is in, or the main axis, ends just before `end`.
+pub spec fn is_branch_end<S>(tokens: [Token<S>], index: Int, end: Int) -> Bool {
+  stays_open(tokens, index, end)
+    and depth(tokens, end) == depth(tokens, index)
+    and (end == tokens.size or tokens[end] is :close)
 }

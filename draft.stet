@@ -2,7 +2,7 @@
 
 import ./branching { Branching }
 import ./generation { Stage }
-import ./sequence { Sequence, Token }
+import ./sequence { Sequence, Token, depth, depth_change }
 
 // A generation would have had more symbols and brackets than the limit.
 pub data TooLarge { size_limit: Size }
@@ -13,12 +13,30 @@ TooLarge is Shown {
   }
 }
 
-pub type Draft<S: Owned + Copy> { tokens: List<Token<S>>, parents: List<Size>, size_limit: Size }
+pub type Draft<S: Owned + Copy> {
+  tokens: List<Token<S>>,
+  parents: List<Size>,
+  pub readonly size_limit: Size,
+}
+  claim every index in 0..=@tokens.size { depth(@tokens, index) >= 0 }
+  claim every index, token in @tokens { index < @size_limit or token is :open }
 
-pub fn Draft.new(size_limit: Size) -> Draft<S> { Draft { tokens: [], parents: [], size_limit } }
+// The number of branches that have been opened and not yet closed.
+pub spec fn Draft.open_count(self) -> Int { depth(@tokens, @tokens.size) }
+
+pub fn Draft.new(size_limit: Size) -> Draft<S> {
+  claim result.open_count() == 0 and result.size_limit == size_limit
+
+  Draft { tokens: [], parents: [], size_limit }
+}
 
 // Adds a token, unless it closes a branch with nothing in it. That branch is dropped.
 pub fn Draft.add(edit self, take token: Token<S>, parent: Size) fails TooLarge {
+  proved require token is not :close or @open_count() > 0
+  claim if succeeds {
+    @open_count() == (old self).open_count() + depth_change(old token)
+  }
+
   if token is :close and @tokens.last() is some(:open) {
     _ = @tokens.pop()
     _ = @parents.pop()
@@ -35,13 +53,19 @@ pub fn Draft.add(edit self, take token: Token<S>, parent: Size) fails TooLarge {
 }
 
 pub fn Draft.add_all(edit self, replacement: Sequence<S>, parent: Size) fails TooLarge {
-  for token in replacement.tokens { @add(token, parent) }
+  claim if succeeds { @open_count() == (old self).open_count() }
+
+  for index, token in replacement.tokens {
+    invariant @open_count() == (old self).open_count() + depth(replacement.tokens, index)
+
+    @add(token, parent)
+  }
 }
 
 pub fn Draft.finish(take self) -> Stage<S> {
-  sequence = Sequence.from_tokens(take @tokens) catch _ {
-    panic("rewriting keeps a sequence balanced")
-  }
+  proved require @open_count() == 0
+  claim result.branching.tokens().size <= old @size_limit
 
+  sequence = Sequence.from_balanced(take @tokens)
   Stage { branching: Branching(sequence), parents: take @parents }
 }

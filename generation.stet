@@ -23,6 +23,7 @@ pub type Site<S: Owned + Copy> {
   pub readonly index: Size,  // Its position among the generation's tokens.
   pub readonly symbol: read S,
 }
+  claim @generation.tokens().get(@index) is some(:symbol(_))
 
 internal fn Generation.new(history: [Stage<S>], number: Size) -> Generation<S> {
   Generation { history, number }

@@ -32,6 +32,7 @@ pub type Growth<S: Owned + Copy> {
 pub fn Growth.new(take start: Sequence<S>, size_limit: Size, seed: Int = 0) -> Growth<S>
     fails TooLarge {
   claim fails == (old start.tokens.size > size_limit)
+  claim if succeeds { result.size_limit == size_limit and result.seed == seed }
 
   if start.tokens.size > size_limit { fail TooLarge { size_limit } }
   Growth { history: [Stage { branching: Branching(start), parents: [] }], size_limit, seed }
@@ -50,6 +51,13 @@ pub fn Growth.generation(self, number: Int) -> Generation<S>? {
 pub fn Growth.step<S: Owned + Copy, E>(edit self, rules: fn(Site<S>) -> Rewrite<S> fails E)
     fails E | TooLarge | BadWeights {
   claim if fails { identical(self, old self) }
+  claim @size_limit == old @size_limit and @seed == old @seed
+
+  // A step adds one generation, and leaves the earlier ones as they were.
+  claim if succeeds {
+    @history.size == old @history.size + 1
+      and identical(@history[..@history.size - 1], old @history)
+  }
 
   // Each generation has its own random numbers, so a step that's refused doesn't use any up.
   var rng = random.stream(@seed, @history.size)

@@ -3,7 +3,7 @@
 import random { Rng }
 import ./draft { Draft }
 import ./generation { Generation, Site, Stage }
-import ./sequence { Sequence }
+import ./sequence { Sequence, depth }
 
 // What a rule does with a symbol.
 pub type Rewrite<S: Owned + Copy> =
@@ -29,8 +29,13 @@ pub fn successor<S: Owned + Copy, E>(
   edit rng: Rng,
   rules: fn(Site<S>) -> Rewrite<S> fails E,
 ) -> Stage<S> {
+  claim if succeeds { result.branching.tokens().size <= size_limit }
+
   var next = Draft<S>.new(size_limit), index = 0
   while index < current.tokens().size {
+    invariant 0 <= index <= current.tokens().size and next.size_limit == size_limit
+    invariant next.open_count() == depth(current.tokens(), index)
+
     if current.site(index) is some(site) {
       index = apply(rules(site), site, edit next, edit rng)
     } else {
@@ -49,6 +54,13 @@ fn apply<S: Owned + Copy>(
   edit next: Draft<S>,
   edit rng: Rng,
 ) -> Size {
+  spec tokens = site.generation.tokens()
+
+  claim next.size_limit == old next.size_limit
+  claim if succeeds { next.open_count() == (old next).open_count() }
+  claim if succeeds { site.index < result <= tokens.size }
+  claim if succeeds { depth(tokens, result) == depth(tokens, site.index) }
+
   match rewrite {
     :keep => next.add(:symbol(site.symbol), parent: site.index)
     :replace(replacement) | :cut_after(replacement) => next.add_all(replacement, parent: site.index)

@@ -43,6 +43,13 @@ pub fn Sequence.from_tokens(take tokens: List<Token<S>>) -> Sequence<S> fails Un
   Sequence { tokens }
 }
 
+// This is for the package's own code, which proves the balance and so needn't test it.
+internal fn Sequence.from_balanced(take tokens: List<Token<S>>) -> Sequence<S> {
+  proved require is_balanced(tokens)
+
+  Sequence { tokens }
+}
+
 // Continues the main axis with these symbols.
 pub fn Sequence.then(take self, symbols: [S]) -> Sequence<S> {
   var tokens = take @tokens
@@ -86,7 +93,11 @@ Sequence<S: Owned + Copy + Shown> is Shown {
 pub spec fn depth<S>(tokens: [Token<S>], index: Int) -> Int {
   if index <= 0 or index > tokens.size { return 0 }
 
-  depth(tokens, index - 1) + match tokens[index - 1] {
+  depth(tokens, index - 1) + depth_change(tokens[index - 1])
+}
+
+pub spec fn depth_change<S>(token: Token<S>) -> Int {
+  match token {
     :open => 1
     :close => -1
     :symbol(_) => 0
