@@ -1,6 +1,9 @@
 // Where each branch ends and what each symbol stands on, so that a rule finds its context without
 // counting brackets.
 
+import ./paths {
+  is_branch_end, is_next_above, is_next_ahead, is_next_below, is_wanted_at, lies_below, shares_axis,
+}
 import ./sequence { Sequence, Token, depth, is_balanced }
 
 // A sequence with the links of its branch structure.
@@ -15,6 +18,8 @@ pub type Branching<S: Owned + Copy> {
   // branch.
   ends: List<Size>,
 }
+  claim @below.size == @sequence.tokens.size
+  claim every index, below in @below { is_nearest_below(@sequence.tokens, below, index) }
   claim @ends.size == @sequence.tokens.size + 1
   claim every index, end in @ends { is_branch_end(@sequence.tokens, index, end) }
 
@@ -29,9 +34,18 @@ pub fn Branching.new(take sequence: Sequence<S>) -> Branching<S> {
 }
 
 fn link_to_root<S>(tokens: [Token<S>]) -> List<Int> {
+  proved require is_balanced(tokens)
+  claim result.size == tokens.size
+  claim every index, link in result { is_nearest_below(tokens, link, index) }
+
   var below = List<Int>(), forks = List<Int>(), latest = no_symbol
   below.reserve(tokens.size)
   for index, token in tokens {
+    invariant below.size == index and forks.size == depth(tokens, index)
+    invariant every done, link in below { is_nearest_below(tokens, link, done) }
+    invariant is_nearest_below(tokens, latest, index)
+    invariant every level, fork in forks { is_fork(tokens, level, fork, index) }
+
     below.push(latest)
     match token {
       :symbol(_) => latest = index
@@ -73,8 +87,18 @@ pub fn Branching.branch_end(self, index: Size) -> Size {
 
 // Returns the index of the nearest wanted symbol on the path from `index` to the root.
 pub fn Branching.toward_root(self, index: Size, is_wanted: fn(S) -> Bool) -> Size? {
+  proved require index < @tokens().size
+  claim every lower: Int {
+    (result is some(found) and found == lower) == is_next_below(@tokens(), lower, index, is_wanted)
+  }
+
   var at = @below[index]
   while at != no_symbol {
+    invariant at == no_symbol or lies_below(@tokens(), at, index)
+    invariant every other in at + 1..index {
+      not (lies_below(@tokens(), other, index) and is_wanted_at(@tokens(), other, is_wanted))
+    }
+
     if @tokens()[at] is :symbol(symbol) and is_wanted(symbol) { return at }
     at = @below[at]
   }
@@ -84,9 +108,33 @@ pub fn Branching.toward_root(self, index: Size, is_wanted: fn(S) -> Bool) -> Siz
 
 // Returns the index of the nearest wanted symbol on each path from `index` to a tip, in order.
 pub fn Branching.toward_tips(self, index: Size, is_wanted: fn(S) -> Bool) -> List<Size> {
+  proved require @tokens().get(index) is some(:symbol(_))
+  claim every tip: Size {
+    result.has(tip) == is_next_above(@tokens(), index, tip, is_wanted)
+  }
+
   var found = List<Size>(), at = index + 1
   while at < @ends[index] {
+    invariant index < at <= @ends[index]
+    invariant every tip: Size {
+      found.has(tip) == (tip < at and is_next_above(@tokens(), index, tip, is_wanted))
+    }
+
+    invariant every other in index + 1..at {
+      if is_wanted_at(@tokens(), other, is_wanted) { @ends[other] <= at }
+    }
+
     if @tokens()[at] is :symbol(symbol) and is_wanted(symbol) {
+      // No wanted symbol is in the way of this one, and it's in the way of the rest of its branch.
+      prove every other in index + 1..at {
+        if is_wanted_at(@tokens(), other, is_wanted) {
+          @ends[other] < at and depth(@tokens(), @ends[other] + 1) < depth(@tokens(), other)
+        }
+      }
+
+      prove is_next_above(@tokens(), index, at, is_wanted)
+      prove every beyond in at + 1..@ends[at] { lies_below(@tokens(), at, beyond) }
+
       found.push(at)
       at = @ends[at]  // The rest of its branch lies beyond it.
     } else {
@@ -99,8 +147,18 @@ pub fn Branching.toward_tips(self, index: Size, is_wanted: fn(S) -> Bool) -> Lis
 
 // Returns the index of the nearest wanted symbol after `index` on the same axis.
 pub fn Branching.ahead(self, index: Size, is_wanted: fn(S) -> Bool) -> Size? {
+  proved require @tokens().get(index) is some(:symbol(_))
+  claim every upper: Int {
+    (result is some(found) and found == upper) == is_next_ahead(@tokens(), index, upper, is_wanted)
+  }
+
   var at = index + 1
   while at < @ends[index] {
+    invariant index < at <= @ends[index] and depth(@tokens(), at) == depth(@tokens(), index)
+    invariant every other in index + 1..at {
+      not (shares_axis(@tokens(), index, other) and is_wanted_at(@tokens(), other, is_wanted))
+    }
+
     if @tokens()[at] is :symbol(symbol) and is_wanted(symbol) { return at }
     at = if @tokens()[at] is :open { @ends[at + 1] + 1 } else { at + 1 }
   }
@@ -108,15 +166,15 @@ pub fn Branching.ahead(self, index: Size, is_wanted: fn(S) -> Bool) -> Size? {
   none
 }
 
-// Whether the branch that `start` is in, or the main axis, stays open all the way to `end`.
-pub spec fn stays_open<S>(tokens: [Token<S>], start: Int, end: Int) -> Bool {
-  0 <= start <= end <= tokens.size
-    and every at in start..=end { depth(tokens, at) >= depth(tokens, start) }
+spec fn is_nearest_below<S>(tokens: [Token<S>], link: Int, index: Int) -> Bool {
+  (link == no_symbol or lies_below(tokens, link, index))
+    and every other in link + 1..index { not lies_below(tokens, other, index) }
 }
 
-// Whether the branch that `index` is in, or the main axis, ends just before `end`.
-pub spec fn is_branch_end<S>(tokens: [Token<S>], index: Int, end: Int) -> Bool {
-  stays_open(tokens, index, end)
-    and depth(tokens, end) == depth(tokens, index)
-    and (end == tokens.size or tokens[end] is :close)
+// Whether `fork` is the nearest symbol below `index` that's at most `level` branches deep.
+spec fn is_fork<S>(tokens: [Token<S>], level: Int, fork: Int, index: Int) -> Bool {
+  (fork == no_symbol or (lies_below(tokens, fork, index) and depth(tokens, fork) <= level))
+    and every other in fork + 1..index {
+      not (lies_below(tokens, other, index) and depth(tokens, other) <= level)
+    }
 }

@@ -1,6 +1,7 @@
 // One generation of a growth, and the symbols in it.
 
 import ./branching { Branching }
+import ./paths { is_next_above, is_next_ahead, is_next_below }
 import ./sequence { Sequence, Token }
 
 // What a Growth stores for each generation.
@@ -23,7 +24,7 @@ pub type Site<S: Owned + Copy> {
   pub readonly index: Size,  // Its position among the generation's tokens.
   pub readonly symbol: read S,
 }
-  claim @generation.tokens().get(@index) is some(:symbol(_))
+  claim @generation.tokens().get(@index) is some(:symbol(there)) and identical(there, @symbol)
 
 internal fn Generation.new(history: [Stage<S>], number: Size) -> Generation<S> {
   Generation { history, number }
@@ -101,6 +102,11 @@ pub fn Site.ahead(self) -> Site<S>? { @ahead_where(_ => true) }
 // Returns the nearest wanted symbol on the path to the root.
 pub fn Site.toward_root_where(self, is_wanted: fn(S) -> Bool) -> Site<S>? {
   from self
+  claim if result is some(site) { identical(site.generation, @generation) }
+  claim every lower: Int {
+    (result is some(site) and site.index == lower)
+      == is_next_below(@generation.tokens(), lower, @index, is_wanted)
+  }
 
   @generation.linked_site(try @generation.branching().toward_root(@index, is_wanted))
 }
@@ -108,6 +114,11 @@ pub fn Site.toward_root_where(self, is_wanted: fn(S) -> Bool) -> Site<S>? {
 // Returns the nearest wanted symbol on each path to a tip, in order and once each.
 pub fn Site.toward_tips_where(self, is_wanted: fn(S) -> Bool) -> List<Site<S>> {
   from self
+  claim every site in result { identical(site.generation, @generation) }
+  claim every upper: Int {
+    result.any(site => site.index == upper)
+      == is_next_above(@generation.tokens(), @index, upper, is_wanted)
+  }
 
   @generation.branching().toward_tips(@index, is_wanted).map(at => @generation.linked_site(at))
 }
@@ -115,6 +126,11 @@ pub fn Site.toward_tips_where(self, is_wanted: fn(S) -> Bool) -> List<Site<S>> {
 // Returns the next wanted symbol on this one's own axis.
 pub fn Site.ahead_where(self, is_wanted: fn(S) -> Bool) -> Site<S>? {
   from self
+  claim if result is some(site) { identical(site.generation, @generation) }
+  claim every upper: Int {
+    (result is some(site) and site.index == upper)
+      == is_next_ahead(@generation.tokens(), @index, upper, is_wanted)
+  }
 
   @generation.linked_site(try @generation.branching().ahead(@index, is_wanted))
 }
