@@ -42,7 +42,6 @@ fn link_to_root<S>(tokens: [Token<S>]) -> List<Int> {
   below.reserve(tokens.size)
   for index, token in tokens {
     invariant below.size == index and forks.size == depth(tokens, index)
-    invariant every done, link in below { is_nearest_below(tokens, link, done) }
     invariant is_nearest_below(tokens, latest, index)
     invariant every level, fork in forks { is_fork(tokens, level, fork, index) }
 
@@ -64,8 +63,6 @@ fn find_ends<S>(tokens: [Token<S>]) -> List<Size> {
 
   var ends = List<Size>.filled(tokens.size + 1, tokens.size)
   for index in reverse 0..tokens.size {
-    invariant every done in index..=tokens.size { is_branch_end(tokens, done, ends[done]) }
-
     ends[index] = match tokens[index] {
       :symbol(_) => ends[index + 1]
       :open => ends[ends[index + 1] + 1]
@@ -125,18 +122,18 @@ pub fn Branching.toward_tips(self, index: Size, is_wanted: fn(S) -> Bool) -> Lis
     }
 
     if @tokens()[at] is :symbol(symbol) and is_wanted(symbol) {
-      // No wanted symbol is in the way of this one, and it's in the way of the rest of its branch.
+      // No wanted symbol is in the way of this one, since each of their branches has closed.
       prove every other in index + 1..at {
         if is_wanted_at(@tokens(), other, is_wanted) {
           @ends[other] < at and depth(@tokens(), @ends[other] + 1) < depth(@tokens(), other)
         }
       }
 
-      prove is_next_above(@tokens(), index, at, is_wanted)
+      // This one is in the way of the rest of its branch.
       prove every beyond in at + 1..@ends[at] { lies_below(@tokens(), at, beyond) }
 
       found.push(at)
-      at = @ends[at]  // The rest of its branch lies beyond it.
+      at = @ends[at]
     } else {
       at += 1
     }

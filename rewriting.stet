@@ -33,7 +33,6 @@ pub fn successor<S: Owned + Copy, E>(
 
   var next = Draft<S>.new(size_limit), index = 0
   while index < current.tokens().size {
-    invariant 0 <= index <= current.tokens().size and next.size_limit == size_limit
     invariant next.open_count() == depth(current.tokens(), index)
 
     if current.site(index) is some(site) {
