@@ -122,15 +122,8 @@ pub fn Branching.toward_tips(self, index: Size, is_wanted: fn(S) -> Bool) -> Lis
     }
 
     if @tokens()[at] is :symbol(symbol) and is_wanted(symbol) {
-      // No wanted symbol is in the way of this one, since each of their branches has closed.
-      prove every other in index + 1..at {
-        if is_wanted_at(@tokens(), other, is_wanted) {
-          @ends[other] < at and depth(@tokens(), @ends[other] + 1) < depth(@tokens(), other)
-        }
-      }
-
-      // This one is in the way of the rest of its branch.
-      prove every beyond in at + 1..@ends[at] { lies_below(@tokens(), at, beyond) }
+      // No wanted symbol is in the way of this one, and it's in the way of the rest of its branch.
+      proof only_the_first_is_next(@tokens(), @ends, index, at, is_wanted)
 
       found.push(at)
       at = @ends[at]
@@ -174,4 +167,35 @@ spec fn is_fork<S>(tokens: [Token<S>], level: Int, fork: Int, index: Int) -> Boo
     and every other in fork + 1..index {
       not (lies_below(tokens, other, index) and depth(tokens, other) <= level)
     }
+}
+
+// Users' programs prove `toward_tips` again for their own symbols, and this keeps that search
+// short.
+proof fn only_the_first_is_next<S>(
+  tokens: [Token<S>],
+  ends: [Size],
+  lower: Int,
+  first: Int,
+  is_wanted: fn(S) -> Bool,
+) {
+  require ends.size == tokens.size + 1,
+    every index, end in ends { is_branch_end(tokens, index, end) }
+  require lies_below(tokens, lower, first), is_wanted_at(tokens, first, is_wanted)
+  require every other in lower + 1..first {
+    if is_wanted_at(tokens, other, is_wanted) { ends[other] <= first }
+  }
+
+  claim is_next_above(tokens, lower, first, is_wanted)
+  claim every beyond in first + 1..ends[first] {
+    not is_next_above(tokens, lower, beyond, is_wanted)
+  }
+
+  // The branch of each earlier wanted symbol has closed, and that of `first` hasn't.
+  prove every other in lower + 1..first {
+    if is_wanted_at(tokens, other, is_wanted) {
+      ends[other] < first and depth(tokens, ends[other] + 1) < depth(tokens, other)
+    }
+  }
+
+  prove every beyond in first + 1..ends[first] { lies_below(tokens, first, beyond) }
 }

@@ -59,8 +59,16 @@ pub fn Sequence.then(take self, symbols: [S]) -> Sequence<S> {
 
 // Continues the main axis with a sequence, which may have branches of its own.
 pub fn Sequence.join(take self, take rest: Sequence<S>) -> Sequence<S> {
+  spec front = @tokens
+  spec back = rest.tokens
+
   var tokens = take @tokens
   tokens.append(take rest.tokens)
+
+  // Each part keeps its own depths.
+  proof depth_within(tokens, front, 0)
+  proof depth_within(tokens, back, front.size)
+
   Sequence { tokens }
 }
 
@@ -69,10 +77,22 @@ pub fn Sequence.branch(take self, symbols: [S]) -> Sequence<S> { @graft(Sequence
 
 // Adds a sequence, which may have branches of its own, as a side branch.
 pub fn Sequence.graft(take self, take side: Sequence<S>) -> Sequence<S> {
+  spec front = @tokens
+  spec inner = side.tokens
+
   var tokens = take @tokens
   tokens.push(:open)
   tokens.append(take side.tokens)
   tokens.push(:close)
+
+  // The front keeps its depths, and the side branch lies one level deeper than it did.
+  proof depth_within(tokens, front, 0)
+  prove depth(tokens, front.size) == 0
+  prove depth(tokens, front.size + 1) == 1
+  proof depth_within(tokens, inner, front.size + 1)
+  prove depth(tokens, tokens.size - 1) == 1
+  prove depth(tokens, tokens.size) == 0
+
   Sequence { tokens }
 }
 
@@ -107,4 +127,14 @@ pub spec fn depth_change<S>(token: Token<S>) -> Int {
 // No bracket closes a branch that isn't open, and no branch is left open.
 pub spec fn is_balanced<S>(tokens: [Token<S>]) -> Bool {
   depth(tokens, tokens.size) == 0 and every index in 0..=tokens.size { depth(tokens, index) >= 0 }
+}
+
+// A part of a list rises and falls as it would alone. Users' programs prove this file again for
+// their own symbols, and without this lemma that search is long, and may fail.
+proof fn depth_within<S>(whole: [Token<S>], part: [Token<S>], start: Int) {
+  require 0 <= start <= whole.size - part.size
+  require every index, token in part { depth_change(whole[start + index]) == depth_change(token) }
+  claim every at in start..=start + part.size {
+    depth(whole, at) == depth(whole, start) + depth(part, at - start)
+  }
 }
