@@ -190,12 +190,13 @@ proof fn only_the_first_is_next<S>(
     not is_next_above(tokens, lower, beyond, is_wanted)
   }
 
-  // The branch of each earlier wanted symbol has closed, and that of `first` hasn't.
+  // The branch of each earlier wanted symbol has closed.
   prove every other in lower + 1..first {
     if is_wanted_at(tokens, other, is_wanted) {
       ends[other] < first and depth(tokens, ends[other] + 1) < depth(tokens, other)
     }
   }
 
+  // The way to anything later in this branch passes through `first`.
   prove every beyond in first + 1..ends[first] { lies_below(tokens, first, beyond) }
 }
