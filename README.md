@@ -1,3 +1,89 @@
 # lsystem
 
-A Stet package that grows bracketed sequences of your own symbols by parallel rewriting. SPEC.md says what it's for.
+A Stet package for L-systems. It grows bracketed sequences of your own symbols, by replacing every symbol at once, over and over. Rules can test parameters, look along the branches, pick among weighted alternatives and cut. Every generation is kept, and each symbol knows its parent.
+
+Add it with `stet add PATH/TO/THIS/FOLDER plants/lsystem`, and then:
+
+```stet
+import plants/lsystem { Growth, Rewrite, Sequence, Site }
+
+// The symbols are any type of yours, and their parameters are what its cases hold.
+type Part = bud(Int) | stem | leaf | flower
+
+fn rules(site: Site<Part>) -> Rewrite<Part> {
+  match site.symbol {
+    :bud(vigor) if vigor > 0 =>
+      :replace(Sequence<Part>([:stem]).branch([:leaf]).then([:bud(vigor - 1)]))
+    :bud(_) => :one_of([(3.0, :replace(Sequence([:flower]))), (1.0, :cut)])
+
+    // A leaf falls once the stem that it stands on has a flower ahead of it.
+    :leaf if site.toward_root()?.ahead()?.symbol == :flower => :cut
+    else => :keep
+  }
+}
+
+fn main() {
+  var growth = Growth.new(Sequence<Part>([:bud(2)]), size_limit: 1000, seed: 1)
+  for _ in 0..4 {
+    growth.step(rules)
+    Console.print("{growth.latest()}")
+  }
+
+  tip = growth.latest().sites().last() else return
+  Console.print("{tip.symbol} came from {tip.ancestors().map(site => "{site.symbol}").join(", ")}")
+}
+```
+```text
+stem [ leaf ] bud(1)
+stem [ leaf ] stem [ leaf ] bud(0)
+stem [ leaf ] stem [ leaf ] flower
+stem [ leaf ] stem flower
+flower came from flower, bud(0), bud(1), bud(2)
+```
+
+demo/ is a larger example, which draws a cherry tree whose limbs thicken by a signal toward the root, and which flowers by a signal toward the tips. Build it with `stet build demo/main.stet -o tmp/cherry`, and run `tmp/cherry 7 > tmp/cherry.svg`, with any seed.
+
+## Using it
+
+**Write a sequence** with `Sequence(symbols)`, then `.then(symbols)` to go on along the axis and `.branch(symbols)` for a side branch. `.join` and `.graft` do the same with a whole sequence, for branches within branches. `Sequence.from_tokens` takes `:symbol(s)`, `:open` and `:close`, and fails with `Unbalanced` unless the brackets match.
+
+**Grow it** with `growth.step(rules)`. The rules are a function or a closure, and can differ in each step. For each symbol, they answer one of these:
+
+| Answer | What becomes of the symbol |
+|-|-|
+| `:keep` | It stays. |
+| `:replace(sequence)` | The sequence takes its place. An empty one erases it. |
+| `:cut` | It's removed, with the rest of its branch. |
+| `:cut_after(sequence)` | The same, and the sequence is left as a stump. |
+| `:one_of([(weight, answer), …])` | One answer is picked, in proportion to its weight. The same seed and rules give the same picks. |
+
+A branch with no symbols left loses its brackets. A step fails, and changes nothing, if the generation would have more than `size_limit` symbols and brackets (`TooLarge`), if weights are negative, NaN or have no finite total above 0 (`BadWeights`), or if your rules fail.
+
+**Look around** from a `Site`, which is a symbol in its place. In `A [ B C ] [ D ] E`:
+
+| Call | Gives | From A | From D |
+|-|-|-|-|
+| `toward_root()` | The symbol that it stands on | none | A |
+| `toward_tips()` | The symbols that stand on it | B, D, E | an empty list |
+| `ahead()` | The next on its own axis | E | none |
+
+Each gives sites, so a rule can look further by calling again. Each also has a form that looks past symbols such as turns, as in `toward_root_where(part => part is not :turn(_))`, and takes time for each symbol that it passes.
+
+**Read the result** from `growth.latest()` or `growth.generation(number)`, where 0 is the start. A generation has `tokens()` to draw or play, `sites()` and `site(index)`. A site's `parent()` is the symbol of the generation before that it came from, and `ancestors()` goes back to the start.
+
+History takes 24 bytes for each symbol or bracket of each generation, besides the tokens themselves. To let it go in a long run, carry on with `Growth.new(growth.latest().sequence(), size_limit, new_seed)`.
+
+## What's proved
+
+- Brackets are balanced in every sequence and every generation.
+- The calls that look toward the root, toward the tips and ahead give exactly the nearest wanted symbols on those paths, and never one in a sibling branch. paths.stet defines the paths.
+- No generation is over the size limit. A step that fails changes nothing, and one that succeeds adds one generation and leaves the earlier ones alone.
+
+The package is generic, so the proofs are checked for symbols of Int, under rules that may give any answer (proved.stet), and for the symbols of the demo. They're about calls that return, and don't rule out a panic.
+
+## What's only tested
+
+- What a step writes, what a cut removes, who each symbol's parent is, that a generation which fits is never refused for its size, and the order of `toward_tips`. These are compared with a slow model on real trees (tests/model.tests), and with examples.
+- That alternatives follow their weights, that bad weights are refused, and that a seed repeats.
+- That `then`, `branch`, `join` and `graft` put symbols where they say, and that `latest` and `generation` return the right generation.
+- Size: test/large.stet grows a generation of 4 million tokens, and 2,000 generations of a filament, in about a second.
