@@ -1,4 +1,4 @@
-import lsystem { BadWeights, Rewrite, Site, TooLarge }
+import lsystem { BadWeights, Growth, Rewrite, Sequence, Site, TooLarge }
 import ./letters { grow, parse, spell, start }
 
 // Replaces a symbol with a, b, c and so on, one for each weight.
@@ -20,6 +20,58 @@ test "alternatives are picked in proportion to their weights" {
   text = sample(weighted([scale, 0.0, 3.0 * scale, 6.0 * scale]))
   expect is_about(text.count("a"), 1000) and is_about(text.count("c"), 3000)
   expect is_about(text.count("d"), 6000) and text.count("b") == 0
+}
+
+// Replaces a symbol with the position of the weight that's picked.
+fn numbered(weights: [F64]) -> Rewrite<Int> {
+  :one_of(List.filled_by(weights.size, at => (weights[at], :replace(Sequence<Int>([at])))))
+}
+
+fn zeros(count: Size) -> Growth<Int> {
+  Growth.new(Sequence(List<Int>.filled(count, 0)), size_limit: count) catch e { panic("{e}") }
+}
+
+// Returns the position that each of `count` symbols picks.
+fn picks(weights: [F64], count: Size) -> List<Int> {
+  var growth = zeros(count)
+  growth.step(_ => numbered(weights)) catch e { panic("{e}") }
+  growth.latest().sites().map(site => site.symbol)
+}
+
+// Whether `count` is within four standard deviations of that share of the draws.
+fn is_share(count: Int, draws: Int, share: F64) -> Bool {
+  (F64(count) - F64(draws) * share).abs() <= 4.0 * (F64(draws) * share * (1.0 - share)).sqrt()
+}
+
+test "each of many alternatives gets its share" {
+  weights = List.filled_by(each(5, 9, 20), at => F64(1 + at % 7))
+  picked = picks(weights, 10_000)
+  for at, weight in weights {
+    expect is_share(picked.count(pick => pick == at), picked.size, weight / weights.sum())
+  }
+}
+
+test "the only alternative with any weight is picked, wherever it stands in a long list" {
+  size = each(1, 2, 5, 300, 70_000)
+  at = each(0, size / 2, size - 1)
+  expect picks(List.filled_by(size, other => if other == at { 0.5 } else { 0.0 }), 2) == [at, at]
+}
+
+test "a rare alternative is neither lost nor rounded up" {
+  expect is_share(picks([0.999, 0.001], 50_000).count(pick => pick == 1), 50_000, 0.001)
+}
+
+test "one symbol's pick says nothing about a later one's" {
+  picked = picks([1.0, 1.0], 10_000)
+  for distance in 1..=300 {
+    pairs = picked.size - distance
+    var alike = 0
+    for at in 0..pairs {
+      if picked[at] == picked[at + distance] { alike += 1 }
+    }
+
+    expect is_share(alike, pairs, 0.5)
+  }
 }
 
 test "an alternative can have alternatives of its own" {
@@ -51,6 +103,32 @@ test "a seed repeats its growth, and each seed and each step has its own luck" {
   expect not tosses(seed + 1).any(text => tosses(seed).has(text))
 }
 
+test "every bit of the seed matters" {
+  var seeds: List<Int> = [0, Int.min_value()]
+  for bit in 0..63 { seeds.push(1 << bit) }
+
+  expect Set.of(seeds.flat_map(tosses)).size == 2 * seeds.size
+}
+
+// There are 2^64 ways for a generation to fall, so no two would match by chance.
+test "the luck never repeats in a long growth, or in one with a nearby seed" {
+  var seen = Set<Text>()
+  for seed in 0..3 {
+    var growth = start("X".repeat(64), seed: seed)
+    seen.extend(grow(edit growth, 300, toss))
+  }
+
+  expect seen.size == 3 * 300
+}
+
+// Users keep the seeds that they like. These texts were recorded, so if this fails, a change here
+// or in `random` has given every such seed another plant.
+test "a seed grows what it grew in earlier versions" {
+  var growth = start("X".repeat(24), seed: 2027)
+  expect grow(edit growth, 2, _ => :one_of([(1.0, :keep), (3.0, weighted([1.0, 2.0, 3.0, 4.0]))]))
+    == ["XabcdXdXcbbdXbccXXdadXcb", "XcdcdXcddbdbcdcbdXdacddb"]
+}
+
 test "a refused step doesn't change what's picked later" {
   var growth = start("X".repeat(64), size_limit: 64, seed: 7)
   expect growth.step(_ => :one_of([(1.0, :replace(parse("XX")))])) fails TooLarge { .. }
@@ -80,4 +158,31 @@ test "weights that can't be picked from are refused, and nothing changes" {
   }
 
   expect "{BadWeights { index: 2, weights: [2.0, -1.0] }}".starts_with("the weights [2, -1] for")
+}
+
+// Returns the index and the weights that a step is refused for. They're text, so that NaN compares.
+fn refusal(rewrite: Rewrite<Int>) -> Text {
+  var growth = zeros(3)
+  growth.step(site => if site.index == 1 { rewrite } else { :keep }) catch BadWeights(bad) {
+    return "{bad.index}: {bad.weights}"
+  }
+
+  "none"
+}
+
+test "a refusal has all the weights, wherever the bad one stands" {
+  size = each(1, 2, 5, 300)
+  var weights = List.filled_by(size, at => F64(at + 1))
+  weights[each(0, size / 2, size - 1)] = each(-1e-300, F64.nan(), F64.infinity(), -F64.infinity())
+  expect refusal(numbered(weights)) == "1: {weights}"
+}
+
+test "only a list that has to be picked from is refused" {
+  bad = numbered([0.0, 0.0])
+  expect refusal(:one_of([(0.0, :keep), (1.0, bad)])) == "1: [0, 0]"
+  expect refusal(:one_of([(1.0, :keep), (0.0, bad)])) == "none"
+}
+
+test "odd weights that can be picked from aren't refused" {
+  expect picks([-0.0, each(5e-324, 1.0, F64.max_value()), 0.0], 100).all(pick => pick == 1)
 }
