@@ -28,6 +28,10 @@ fn grow_wide(steps: Int) {
   tip = latest.site(size - 1) else panic("the last token is a bud")
   check(tip.toward_root()?.symbol == :stem(steps - 1), "the last bud stands on the highest stem")
   check(tip.ancestors().size == steps, "the last bud has an ancestor in each generation")
+  check(
+    tip.ancestors().all(site => site.index == site.generation.tokens().size - 1),
+    "the last bud came from the last bud of each generation",
+  )
 }
 
 // A signal runs down a filament, by one symbol in each generation.
@@ -42,6 +46,10 @@ fn grow_long(steps: Int) {
   }
 
   check(growth.latest().sites().all(site => site.symbol), "the signal has reached the root")
+
+  line = growth.latest().sites()[steps / 2].ancestors()
+  check(line.size == steps, "a symbol has an ancestor in each generation")
+  check(line.all(site => site.index == steps / 2), "a symbol has stayed in its place")
 }
 
 fn main() {

@@ -44,6 +44,21 @@ test "a symbol is traced back to the start, from any generation" {
   expect parents(try growth.generation(1)) == "A<0 B<0 A<1"
 }
 
+test "a long line is traced through every generation" {
+  steps = 300
+  var growth = start("X")
+  for _ in 0..steps { growth.step(site => replacing(site, 'X', "aX")) }
+
+  // The a at `index` budded from the X of that generation, and has been kept ever since.
+  index = each(0, 40, steps - 1)
+  line = (try growth.latest().site(index)).ancestors()
+  expect line.size == steps
+  for number, site in line.reversed() {
+    expect site.generation.number == number and site.index == min(number, index)
+    expect site.symbol == if number > index { 'a' } else { 'X' }
+  }
+}
+
 test "a rule can ask where its symbol came from" {
   var growth = start("AB")
   growth.step(_ => :replace(parse("x")))
