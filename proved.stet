@@ -17,9 +17,21 @@ pub fn step_by_any_rules(edit growth: Growth<Int>, answers: [Rewrite<Int>?]) {
 
 // Any set of symbols may be the wanted ones.
 pub fn look_past_anything(site: Site<Int>, wanted: Set<Int>) {
+  claim never panics
+  claim terminates
+
   _ = site.toward_root_where(symbol => wanted.has(symbol))
   _ = site.toward_tips_where(symbol => wanted.has(symbol))
   _ = site.ahead_where(symbol => wanted.has(symbol))
+}
+
+pub fn look_around(site: Site<Int>) {
+  claim never panics
+  claim terminates
+
+  _ = site.toward_root()
+  _ = site.toward_tips()
+  _ = site.ahead()
 }
 
 // The calls that take no closure look past nothing.
