@@ -14,15 +14,25 @@ TooLarge is Shown {
 }
 
 pub type Draft<S: Owned + Copy> {
-  tokens: List<Token<S>>,
-  parents: List<Size>,
+  pub readonly tokens: List<Token<S>>,
+  pub readonly parents: List<Size>,
   pub readonly size_limit: Size,
 }
+  claim @parents.size == @tokens.size
   claim every index in 0..=@tokens.size { depth(@tokens, index) >= 0 }
   claim every index, token in @tokens { index < @size_limit or token is :open }
 
 // The number of branches that have been opened and not yet closed.
 pub spec fn Draft.open_count(self) -> Int { depth(@tokens, @tokens.size) }
+
+// Whether each symbol has this parent, or else has stayed as it was in the earlier draft.
+pub spec fn Draft.only_gained_from(self, earlier: Draft<S>, parent: Int) -> Bool {
+  every index, token in @tokens {
+    if token is :symbol(_) and @parents[index] != parent {
+      earlier.tokens.get(index) is some(:symbol(_)) and earlier.parents[index] == @parents[index]
+    }
+  }
+}
 
 pub fn Draft.new(size_limit: Size) -> Draft<S> {
   claim result.open_count() == 0 and result.size_limit == size_limit
@@ -54,9 +64,11 @@ pub fn Draft.add(edit self, take token: Token<S>, parent: Size) fails TooLarge {
 
 pub fn Draft.add_all(edit self, replacement: Sequence<S>, parent: Size) fails TooLarge {
   claim if succeeds { @open_count() == (old self).open_count() }
+  claim @only_gained_from(old self, parent)
 
   for index, token in replacement.tokens {
     invariant @open_count() == (old self).open_count() + depth(replacement.tokens, index)
+    invariant @only_gained_from(old self, parent)
 
     @add(token, parent)
   }

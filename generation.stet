@@ -12,11 +12,27 @@ pub data Stage<S: Owned + Copy> {
   parents: List<Size>,
 }
 
+// Whether each token has a parent, and that of each symbol is one of the symbols in `before`.
+pub spec fn leads_back<S>(tokens: [Token<S>], parents: [Size], before: [Token<S>]) -> Bool {
+  parents.size == tokens.size and every index, token in tokens {
+    if token is :symbol(_) { before.get(parents[index]) is some(:symbol(_)) }
+  }
+}
+
+// Whether every stage after the start leads back to the one before it.
+pub spec fn is_lineage<S: Owned + Copy>(history: [Stage<S>]) -> Bool {
+  every number in 1..history.size {
+    spec stage = history[number]
+    leads_back(stage.branching.tokens(), stage.parents, history[number - 1].branching.tokens())
+  }
+}
+
 // A generation, borrowed from its Growth.
 pub type Generation<S: Owned + Copy> {
   history: [Stage<S>],
   pub readonly number: Size,  // The starting sequence is generation 0.
 } where number < history.size
+  claim is_lineage(@history)
 
 // A symbol in its place in a generation.
 pub type Site<S: Owned + Copy> {
@@ -27,6 +43,8 @@ pub type Site<S: Owned + Copy> {
   claim @generation.tokens().get(@index) is some(:symbol(there)) and identical(there, @symbol)
 
 internal fn Generation.new(history: [Stage<S>], number: Size) -> Generation<S> {
+  proved require is_lineage(history)
+
   Generation { history, number }
 }
 
@@ -67,6 +85,13 @@ Generation<S: Owned + Copy + Shown> is Shown {
 // Returns the symbol of the generation before that this one came from, by being kept or written in
 // its place. A symbol of the start has none.
 pub fn Site.parent(self) -> Site<S>? {
+  claim (result is none) == (@generation.number == 0)
+  claim if result is some(parent) {
+    identical(parent.generation.history, @generation.history)
+      and parent.generation.number == @generation.number - 1
+      and parent.index == @generation.history[@generation.number].parents[@index]
+  }
+
   Generation { history, number } = @generation
   if number == 0 { return none }
 
@@ -75,8 +100,21 @@ pub fn Site.parent(self) -> Site<S>? {
 
 // Returns the parent, its parent and so on, back to a symbol of the start.
 pub fn Site.ancestors(self) -> List<Site<S>> {
+  claim result.size == @generation.number
+  claim every back, ancestor in result {
+    identical(if back == 0 { @parent() } else { result[back - 1].parent() }, ancestor)
+  }
+
   var ancestors = List<Site<S>>(), site = self
   while site.parent() is some(parent) {
+    invariant ancestors.size + site.generation.number == @generation.number
+    invariant identical(site, ancestors.last() else self)
+    invariant every back, ancestor in ancestors {
+      identical(if back == 0 { @parent() } else { ancestors[back - 1].parent() }, ancestor)
+    }
+
+    decreases site.generation.number
+
     ancestors.push(parent)
     site = parent
   }

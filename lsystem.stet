@@ -5,7 +5,7 @@ pub module
 import random
 import ./branching { Branching }
 import ./draft
-import ./generation { Stage }
+import ./generation { Stage, is_lineage }
 import ./rewriting
 import ./sequence
 
@@ -26,6 +26,7 @@ pub type Growth<S: Owned + Copy> {
 }
   claim @history.size > 0
   claim every stage in @history { stage.branching.tokens().size <= @size_limit }
+  claim is_lineage(@history)
 
 // No generation, including the start, may have more than `size_limit` symbols and brackets. The
 // seed decides which alternatives are picked.

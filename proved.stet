@@ -34,6 +34,15 @@ pub fn look_around(site: Site<Int>) {
   _ = site.ahead()
 }
 
+// Every symbol is traced to the start, through one symbol of each generation.
+pub fn trace_back(site: Site<Int>) {
+  claim never panics
+  claim terminates
+
+  _ = site.parent()
+  _ = site.ancestors()
+}
+
 // The calls that take no closure look past nothing.
 pub proof fn plain_context_is_nearest(site: Site<Int>, other: Size) {
   spec tokens = site.generation.tokens()

@@ -2,7 +2,7 @@
 
 import random { Rng }
 import ./draft { Draft }
-import ./generation { Generation, Site, Stage }
+import ./generation { Generation, Site, Stage, leads_back }
 import ./sequence { Sequence, depth }
 
 // What a rule does with a symbol.
@@ -30,10 +30,14 @@ pub fn successor<S: Owned + Copy, E>(
   rules: fn(Site<S>) -> Rewrite<S> fails E,
 ) -> Stage<S> {
   claim if succeeds { result.branching.tokens().size <= size_limit }
+  claim if succeeds {
+    leads_back(result.branching.tokens(), result.parents, current.tokens())
+  }
 
   var next = Draft<S>.new(size_limit), index = 0
   while index < current.tokens().size {
     invariant next.open_count() == depth(current.tokens(), index)
+    invariant leads_back(next.tokens, next.parents, current.tokens())
 
     if current.site(index) is some(site) {
       index = apply(rules(site), site, edit next, edit rng)
@@ -57,6 +61,7 @@ fn apply<S: Owned + Copy>(
 
   claim next.size_limit == old next.size_limit
   claim if succeeds { next.open_count() == (old next).open_count() }
+  claim next.only_gained_from(old next, site.index)
   claim if succeeds { site.index < result <= tokens.size }
   claim if succeeds { depth(tokens, result) == depth(tokens, site.index) }
 
