@@ -3,6 +3,7 @@
 import ./branching { Branching }
 import ./generation { Stage }
 import ./sequence { Sequence, Token, depth, depth_change }
+import ./steps { Entry, overflow_is_final, overflows, pruned, spells_out, stamped }
 
 // A generation would have had more symbols and brackets than the limit.
 pub data TooLarge { size_limit: Size }
@@ -17,8 +18,12 @@ pub type Draft<S: Owned + Copy> {
   pub readonly tokens: List<Token<S>>,
   pub readonly parents: List<Size>,
   pub readonly size_limit: Size,
+
+  // All that has been added, with the brackets that have since been dropped.
+  pub readonly added: ProofOnly<List<Entry<S>>>,
 }
   claim @parents.size == @tokens.size
+  claim spells_out(pruned(@added), @tokens, @parents)
   claim every index in 0..=@tokens.size { depth(@tokens, index) >= 0 }
   claim every index, token in @tokens { index < @size_limit or token is :open }
 
@@ -35,14 +40,17 @@ pub spec fn Draft.only_gained_from(self, earlier: Draft<S>, parent: Int) -> Bool
 }
 
 pub fn Draft.new(size_limit: Size) -> Draft<S> {
-  claim result.open_count() == 0 and result.size_limit == size_limit
+  claim result.open_count() == 0 and result.size_limit == size_limit and result.added.is_empty()
 
-  Draft { tokens: [], parents: [], size_limit }
+  Draft { tokens: [], parents: [], size_limit, added: proof_only([]) }
 }
 
 // Adds a token, unless it closes a branch with nothing in it. That branch is dropped.
 pub fn Draft.add(edit self, take token: Token<S>, parent: Size) fails TooLarge {
+  spec all = old @added + [Entry { token: old token, parent }]
+
   proved require token is not :close or @open_count() > 0
+  claim if succeeds { identical(@added, all) } else { overflows(all, @size_limit) }
   claim if succeeds {
     @open_count() == (old self).open_count() + depth_change(old token)
   }
@@ -50,6 +58,7 @@ pub fn Draft.add(edit self, take token: Token<S>, parent: Size) fails TooLarge {
   if token is :close and @tokens.last() is some(:open) {
     _ = @tokens.pop()
     _ = @parents.pop()
+    @added = proof_only(all)
     return
   }
 
@@ -60,15 +69,26 @@ pub fn Draft.add(edit self, take token: Token<S>, parent: Size) fails TooLarge {
 
   @tokens.push(token)
   @parents.push(parent)
+  @added = proof_only(all)
 }
 
 pub fn Draft.add_all(edit self, replacement: Sequence<S>, parent: Size) fails TooLarge {
+  spec all = old @added + stamped(replacement.tokens, parent)
+
+  claim if succeeds { identical(@added, all) } else { overflows(all, @size_limit) }
   claim if succeeds { @open_count() == (old self).open_count() }
   claim @only_gained_from(old self, parent)
 
   for index, token in replacement.tokens {
     invariant @open_count() == (old self).open_count() + depth(replacement.tokens, index)
     invariant @only_gained_from(old self, parent)
+    invariant identical(@added, all[..old @added.size + index])
+
+    spec with_token = @added + [Entry { token, parent }]
+    prove identical(with_token, all[..with_token.size])
+    proof if overflows(with_token, @size_limit) {
+      overflow_is_final(all, with_token.size, @size_limit)
+    }
 
     @add(token, parent)
   }
@@ -77,6 +97,7 @@ pub fn Draft.add_all(edit self, replacement: Sequence<S>, parent: Size) fails To
 pub fn Draft.finish(take self) -> Stage<S> {
   proved require @open_count() == 0
   claim result.branching.tokens().size <= old @size_limit
+  claim spells_out(pruned(old @added), result.branching.tokens(), result.parents)
 
   sequence = Sequence.from_balanced(take @tokens)
   Stage { branching: Branching(sequence), parents: take @parents }
