@@ -4,6 +4,7 @@ import random { Rng }
 import ./draft { Draft }
 import ./generation { Generation, Site, Stage, leads_back }
 import ./sequence { Sequence, depth }
+import ./steps { Fate, allows, has_weights }
 
 // What a rule does with a symbol.
 pub type Rewrite<S: Owned + Copy> =
@@ -40,7 +41,8 @@ pub fn successor<S: Owned + Copy, E>(
     invariant leads_back(next.tokens, next.parents, current.tokens())
 
     if current.site(index) is some(site) {
-      index = apply(rules(site), site, edit next, edit rng)
+      answer = rules(site)
+      index = apply(choose(answer, site, edit rng), site, edit next)
     } else {
       next.add(current.tokens()[index], parent: index)
       index += 1
@@ -50,15 +52,34 @@ pub fn successor<S: Owned + Copy, E>(
   next.finish()
 }
 
+// Returns the answer that's left once any alternatives have been picked from.
+fn choose<S: Owned + Copy>(answer: Rewrite<S>, site: Site<S>, edit rng: Rng) -> read Rewrite<S> {
+  from answer
+  claim if succeeds { result is not :one_of(_) }
+  claim every fate: Fate<S> {
+    if succeeds and allows(result, site.symbol, fate) { allows(answer, site.symbol, fate) }
+  }
+
+  claim if fails bad { bad.index == site.index and has_weights(answer, bad.weights) }
+
+  :one_of(alternatives) = answer else return answer
+  weights = alternatives.map(((weight, _)) => weight)
+  picked = pick(weights, edit rng) else fail BadWeights { index: site.index, weights }
+  choose(alternatives[picked].1, site, edit rng)
+}
+
+// `weighted` would count a negative or NaN weight as 0, and so hide a slip in the user's formula.
+fn pick(weights: [F64], edit rng: Rng) -> Size? {
+  claim if result is some(picked) { picked < weights.size and weights[picked] > 0.0 }
+
+  if weights.all(weight => weight >= 0.0) { try rng.weighted(weights) } else { none }
+}
+
 // Writes what becomes of a symbol, and returns the index of the next token that isn't cut off.
-fn apply<S: Owned + Copy>(
-  rewrite: Rewrite<S>,
-  site: Site<S>,
-  edit next: Draft<S>,
-  edit rng: Rng,
-) -> Size {
+fn apply<S: Owned + Copy>(rewrite: Rewrite<S>, site: Site<S>, edit next: Draft<S>) -> Size {
   spec tokens = site.generation.tokens()
 
+  proved require rewrite is not :one_of(_)
   claim next.size_limit == old next.size_limit
   claim if succeeds { next.open_count() == (old next).open_count() }
   claim next.only_gained_from(old next, site.index)
@@ -69,11 +90,7 @@ fn apply<S: Owned + Copy>(
     :keep => next.add(:symbol(site.symbol), parent: site.index)
     :replace(replacement) | :cut_after(replacement) => next.add_all(replacement, parent: site.index)
     :cut => {}
-    :one_of(alternatives) => {
-      weights = alternatives.map(((weight, _)) => weight)
-      picked = pick(weights, edit rng) else fail BadWeights { index: site.index, weights }
-      return apply(alternatives[picked].1, site, edit next, edit rng)
-    }
+    :one_of(_) => never
   }
 
   if rewrite is :cut | :cut_after(_) {
@@ -81,9 +98,4 @@ fn apply<S: Owned + Copy>(
   } else {
     site.index + 1
   }
-}
-
-// `weighted` would count a negative or NaN weight as 0, and so hide a slip in the user's formula.
-fn pick(weights: [F64], edit rng: Rng) -> Size? {
-  if weights.all(weight => weight >= 0.0) { try rng.weighted(weights) } else { none }
 }

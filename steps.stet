@@ -1,6 +1,30 @@
 // What a step should write. The claims are written in these terms, which the code doesn't use.
 
+import ./rewriting { Rewrite }
 import ./sequence { Token }
+
+// What becomes of a token: these are written in its place, and the rest of its branch may be cut.
+pub spec data Fate<S> { tokens: List<Token<S>>, cuts: Bool }
+
+// Whether a rule that gives this answer for a symbol lets it have this fate.
+pub spec fn allows<S: Owned + Copy>(answer: Rewrite<S>, symbol: S, fate: Fate<S>) -> Bool {
+  match answer {
+    :keep => identical(fate.tokens, [Token<S>.symbol(symbol)]) and not fate.cuts
+    :replace(replacement) => identical(fate.tokens, replacement.tokens) and not fate.cuts
+    :cut => fate.tokens.is_empty() and fate.cuts
+    :cut_after(stump) => identical(fate.tokens, stump.tokens) and fate.cuts
+    :one_of(alternatives) => any alternative in alternatives {
+      alternative.0 > 0.0 and allows(alternative.1, symbol, fate)
+    }
+  }
+}
+
+// Whether these are the weights of an answer's alternatives, or of some that are nested in those.
+pub spec fn has_weights<S: Owned + Copy>(answer: Rewrite<S>, weights: [F64]) -> Bool {
+  :one_of(alternatives) = answer else return false
+  identical(weights, alternatives.map(alternative => alternative.0))
+    or any alternative in alternatives { has_weights(alternative.1, weights) }
+}
 
 // A token of the next generation, with the index of the token that it came from.
 pub spec data Entry<S> { token: Token<S>, parent: Int }
