@@ -8,6 +8,7 @@ import ./draft
 import ./generation { Stage, is_lineage }
 import ./rewriting
 import ./sequence
+import ./steps { cannot_fit, is_successor, were_offered }
 
 pub type Token<S> = sequence.Token<S>
 pub type Sequence<S: Owned + Copy> = sequence.Sequence<S>
@@ -59,6 +60,14 @@ pub fn Growth.step<S: Owned + Copy, E>(edit self, rules: fn(Site<S>) -> Rewrite<
     @history.size == old @history.size + 1
       and identical(@history[..@history.size - 1], old @history)
   }
+
+  // The new generation is what the rules write, and a step is only refused for the reason given.
+  claim if succeeds {
+    is_successor((old self).latest(), rules, @history[@history.size - 1])
+  }
+
+  claim if fails TooLarge(_) { cannot_fit(@latest(), rules, @size_limit) }
+  claim if fails BadWeights(bad) { were_offered(@latest(), rules, bad) }
 
   // Each generation has its own random numbers, so a step that's refused doesn't use any up.
   var rng = random.stream(@seed, @history.size)

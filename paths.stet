@@ -4,7 +4,7 @@
 import ./sequence { Token, depth }
 
 // Whether the branch that `start` is in, or the main axis, stays open all the way to `end`.
-spec fn stays_open<S>(tokens: [Token<S>], start: Int, end: Int) -> Bool {
+pub spec fn stays_open<S>(tokens: [Token<S>], start: Int, end: Int) -> Bool {
   0 <= start <= end <= tokens.size
     and every at in start..=end { depth(tokens, at) >= depth(tokens, start) }
 }

@@ -1,10 +1,16 @@
 // Applies the user's rules to one generation.
 
+part proofs/rewriting
+
 import random { Rng }
-import ./draft { Draft }
+import ./draft { Draft, TooLarge }
 import ./generation { Generation, Site, Stage, leads_back }
-import ./sequence { Sequence, depth }
-import ./steps { Fate, allows, has_weights }
+import ./paths { is_branch_end }
+import ./sequence { Sequence, Token, depth }
+import ./steps {
+  Fate, allows, are_right_fates, cannot_fit, has_weights, have_answers_of, is_cut_off, is_successor,
+  overflows, stamped, were_offered, written,
+}
 
 // What a rule does with a symbol.
 pub type Rewrite<S: Owned + Copy> =
@@ -35,15 +41,35 @@ pub fn successor<S: Owned + Copy, E>(
     leads_back(result.branching.tokens(), result.parents, current.tokens())
   }
 
+  claim if succeeds { is_successor(current, rules, result) }
+  claim if fails TooLarge(_) { cannot_fit(current, rules, size_limit) }
+  claim if fails BadWeights(bad) { were_offered(current, rules, bad) }
+
+  spec tokens = current.tokens()
+  spec var fates: List<Fate<S>> = []
   var next = Draft<S>.new(size_limit), index = 0
   while index < current.tokens().size {
     invariant next.open_count() == depth(current.tokens(), index)
     invariant leads_back(next.tokens, next.parents, current.tokens())
+    invariant next.size_limit == size_limit
+    invariant fates.size == index and are_right_fates(tokens, fates)
+    invariant have_answers_of(current, rules, fates)
+    invariant not is_cut_off(tokens, fates, index)
+    invariant identical(next.added, written(fates))
 
     if current.site(index) is some(site) {
       answer = rules(site)
-      index = apply(choose(answer, site, edit rng), site, edit next)
+      chosen = choose(answer, site, edit rng)
+      spec fate = Fate { ..fate_of(chosen, site.symbol), answer }
+      proof one_more_fate(tokens, fates, fate)
+      spec fates = fates + [fate]
+      index = apply(chosen, site, edit next)
+      proof skips_just_the_cut(tokens, fates, index)
+      spec fates = vanished_to(fates, index)
     } else {
+      spec fate = Fate<S> { tokens: [tokens[index]], cuts: false, answer: none }
+      proof one_more_fate(tokens, fates, fate)
+      spec fates = fates + [fate]
       next.add(current.tokens()[index], parent: index)
       index += 1
     }
@@ -78,8 +104,15 @@ fn pick(weights: [F64], edit rng: Rng) -> Size? {
 // Writes what becomes of a symbol, and returns the index of the next token that isn't cut off.
 fn apply<S: Owned + Copy>(rewrite: Rewrite<S>, site: Site<S>, edit next: Draft<S>) -> Size {
   spec tokens = site.generation.tokens()
+  spec fate = fate_of(rewrite, site.symbol)
+  spec all = old next.added + stamped(fate.tokens, site.index)
 
   proved require rewrite is not :one_of(_)
+  claim if succeeds { identical(next.added, all) } else { overflows(all, next.size_limit) }
+  claim if succeeds {
+    if fate.cuts { is_branch_end(tokens, site.index, result) } else { result == site.index + 1 }
+  }
+
   claim next.size_limit == old next.size_limit
   claim if succeeds { next.open_count() == (old next).open_count() }
   claim next.only_gained_from(old next, site.index)
