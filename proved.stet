@@ -1,9 +1,12 @@
 // This file is only here for the proofs, and users can't import it. A function that takes a closure
 // is proved for the closures that it's given, so these give it ones that could answer anything.
 
+part harms
+
 import ./lsystem { Growth, Rewrite, Site }
-import ./paths { is_next_above, is_next_ahead, is_next_below }
-import ./sequence { depth }
+import ./paths { is_next_above, is_next_ahead, is_next_below, lies_below, stays_open }
+import ./sequence { Token, depth }
+import ./steps { Entry, Fate, are_right_fates, is_cut_off, is_right_fate, pruned, written }
 
 pub data RuleFailed {}
 
