@@ -83,6 +83,52 @@ pub fn nothing_outlives_a_cut(
   }
 }
 
+// The limit refuses just what doesn't fit. Given the same tokens and answers, without alternatives,
+// a step succeeds exactly if what it grows under another limit would fit in its own.
+pub fn what_fits_is_never_refused(
+  edit growth: Growth<Int>,
+  edit other: Growth<Int>,
+  answers: [Rewrite<Int>],
+) -> Bool {
+  spec tokens = (old growth).latest().tokens()
+
+  proved require answers.size == tokens.size and other.latest().tokens() == tokens
+  proved require every answer in answers { answer is not :one_of(_) }
+  claim if succeeds {
+    result == (other.latest().tokens().size <= growth.size_limit)
+  }
+
+  other.step(site => answers[site.index])
+  prove every all: List<Fate<Int>> {
+    every front: List<Fate<Int>> {
+      if all.size == tokens.size
+          and follow(tokens, answers, all)
+          and follow(tokens, answers, front) {
+        (front.size < all.size or pruned(written(front)).size == pruned(written(all)).size)
+          and (not overflows(written(front), growth.size_limit)
+            or pruned(written(all)).size > growth.size_limit)
+      }
+    }
+  } by {
+    plain_answers_decide_the_size(tokens, answers, all, front, growth.size_limit)
+  }
+
+  growth.step(site => answers[site.index]) catch _ { return false }
+  true
+}
+
+// No grown generation has a branch without symbols.
+pub fn no_branch_is_left_empty(edit growth: Growth<Int>, answers: [Rewrite<Int>], at: Size) {
+  claim if succeeds and growth.latest().tokens().get(at) is some(:open) {
+    growth.latest().tokens().get(at + 1) is some(:open | :symbol(_))
+  }
+
+  growth.step(site => answers[site.index])
+  prove every fates: List<Fate<Int>> { has_no_empty_branch(pruned(written(fates))) } by {
+    pruning_is_complete(written(fates))
+  }
+}
+
 // Whether these are right fates, by the answers in a list.
 spec fn follow(tokens: [Token<Int>], answers: [Rewrite<Int>], fates: [Fate<Int>]) -> Bool {
   fates.size <= answers.size and are_right_fates(tokens, fates) and every index, fate in fates {
@@ -184,4 +230,78 @@ proof fn stays_where_nothing_cuts(
 
   prove not is_cut_off(tokens, fates, index)
   prove is_right_fate(tokens, fates, index)
+}
+
+spec fn has_no_empty_branch(entries: [Entry<Int>]) -> Bool {
+  every index in 1..entries.size {
+    not (entries[index - 1].token is :open and entries[index].token is :close)
+  }
+}
+
+proof fn pruning_is_complete(entries: [Entry<Int>]) {
+  claim has_no_empty_branch(pruned(entries))
+  decreases entries.size
+
+  if entries.size > 0 { pruning_is_complete(entries[..entries.size - 1]) }
+}
+
+proof fn plain_answers_decide_the_size(
+  tokens: [Token<Int>],
+  answers: [Rewrite<Int>],
+  all: [Fate<Int>],
+  front: [Fate<Int>],
+  size_limit: Int,
+) {
+  require all.size == tokens.size, follow(tokens, answers, all), follow(tokens, answers, front)
+  require every answer in answers { answer is not :one_of(_) }
+  claim front.size < all.size or pruned(written(front)).size == pruned(written(all)).size
+  claim not overflows(written(front), size_limit) or pruned(written(all)).size > size_limit
+
+  prove front.size == 0 or is_right_fate(tokens, front, 0)
+  prove front.size <= all.size
+
+  plain_answers_decide_the_fates(tokens, answers, all, front, front.size)
+  same_fates_write_the_same(all, front)
+  if overflows(written(front), size_limit) {
+    overflow_is_final(written(all), written(front).size, size_limit)
+  }
+}
+
+proof fn plain_answers_decide_the_fates(
+  tokens: [Token<Int>],
+  answers: [Rewrite<Int>],
+  all: [Fate<Int>],
+  front: [Fate<Int>],
+  count: Int,
+) {
+  require 0 <= count <= front.size <= all.size,
+    follow(tokens, answers, all),
+    follow(tokens, answers, front)
+  require every answer in answers { answer is not :one_of(_) }
+  claim every index in 0..count {
+    all[index].cuts == front[index].cuts and identical(all[index].tokens, front[index].tokens)
+  }
+
+  decreases count
+
+  if count > 0 {
+    plain_answers_decide_the_fates(tokens, answers, all, front, count - 1)
+    prove is_cut_off(tokens, all, count - 1) == is_cut_off(tokens, front, count - 1)
+    prove is_right_fate(tokens, all, count - 1) and is_right_fate(tokens, front, count - 1)
+  }
+}
+
+proof fn same_fates_write_the_same(all: [Fate<Int>], front: [Fate<Int>]) {
+  require front.size <= all.size,
+    every index, fate in front { identical(all[index].tokens, fate.tokens) }
+  claim written(front).size <= written(all).size
+    and identical(written(all)[..written(front).size], written(front))
+  claim front.size < all.size or identical(written(all), written(front))
+  decreases all.size
+
+  if front.size < all.size {
+    same_fates_write_the_same(all[..all.size - 1], front)
+  } else if all.size > 0 {
+    same_fates_write_the_same(all[..all.size - 1], front[..front.size - 1])
+  }
 }

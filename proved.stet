@@ -6,7 +6,10 @@ part harms
 import ./lsystem { Growth, Rewrite, Site }
 import ./paths { is_next_above, is_next_ahead, is_next_below, lies_below, stays_open }
 import ./sequence { Token, depth }
-import ./steps { Entry, Fate, are_right_fates, is_cut_off, is_right_fate, pruned, written }
+import ./steps {
+  Entry, Fate, are_right_fates, is_cut_off, is_right_fate, overflow_is_final, overflows, pruned,
+  written,
+}
 
 pub data RuleFailed {}
 
@@ -16,6 +19,18 @@ pub fn step_by_any_rules(edit growth: Growth<Int>, answers: [Rewrite<Int>?]) {
   claim if fails { identical(growth, old growth) }
 
   growth.step(site => answers[site.index] else fail RuleFailed {})
+}
+
+// A step only panics if the rules do, or if alternatives are nested too deep for the stack.
+pub fn step_by_rules_that_return(edit growth: Growth<Int>, answers: [Rewrite<Int>]) {
+  claim never panics except ["deep recursion"]
+  claim terminates
+
+  growth.step(site => if site.index < answers.size {
+    answers[site.index]
+  } else {
+    fail RuleFailed {}
+  })
 }
 
 // Any set of symbols may be the wanted ones.
