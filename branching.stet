@@ -106,6 +106,7 @@ pub fn Branching.toward_root(self, index: Size, is_wanted: fn(S) -> Bool) -> Siz
 // Returns the index of the nearest wanted symbol on each path from `index` to a tip, in order.
 pub fn Branching.toward_tips(self, index: Size, is_wanted: fn(S) -> Bool) -> List<Size> {
   proved require @tokens().get(index) is some(:symbol(_))
+  claim every place in 1..result.size { result[place - 1] < result[place] }
   claim every tip: Size {
     result.has(tip) == is_next_above(@tokens(), index, tip, is_wanted)
   }
@@ -113,6 +114,8 @@ pub fn Branching.toward_tips(self, index: Size, is_wanted: fn(S) -> Bool) -> Lis
   var found = List<Size>(), at = index + 1
   while at < @ends[index] {
     invariant index < at <= @ends[index]
+    invariant every place in 1..found.size { found[place - 1] < found[place] }
+    invariant every tip in found { tip < at }
     invariant every tip: Size {
       found.has(tip) == (tip < at and is_next_above(@tokens(), index, tip, is_wanted))
     }

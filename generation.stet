@@ -57,6 +57,9 @@ pub fn Generation.tokens(self) -> [Token<S>] { @sequence().tokens }
 
 // Returns the symbol at an index of `tokens`, or none if there's a bracket or nothing there.
 pub fn Generation.site(self, index: Int) -> Site<S>? {
+  claim (result is not none) == (@tokens().get(index) is some(:symbol(_)))
+  claim if result is some(site) { site.index == index and identical(site.generation, self) }
+
   :symbol(symbol) = try @tokens().get(index) else return none
   Site { generation: self, index, symbol }
 }
@@ -70,6 +73,10 @@ fn Generation.linked_site(self, index: Size) -> Site<S> {
 
 // Returns all the symbols, in order.
 pub fn Generation.sites(self) -> List<Site<S>> {
+  claim every site in result { identical(site.generation, self) }
+  claim result.map(site => Int(site.index))
+    == range_list(0, @tokens().size).filter(index => @tokens()[index] is :symbol(_))
+
   var sites = List<Site<S>>()
   for index in 0..@tokens().size {
     if @site(index) is some(site) { sites.push(site) }
@@ -153,6 +160,7 @@ pub fn Site.toward_root_where(self, is_wanted: fn(S) -> Bool) -> Site<S>? {
 pub fn Site.toward_tips_where(self, is_wanted: fn(S) -> Bool) -> List<Site<S>> {
   from self
   claim every site in result { identical(site.generation, @generation) }
+  claim every at in 1..result.size { result[at - 1].index < result[at].index }
   claim every upper: Int {
     result.any(site => site.index == upper)
       == is_next_above(@generation.tokens(), @index, upper, is_wanted)

@@ -35,15 +35,27 @@ pub fn Growth.new(take start: Sequence<S>, size_limit: Size, seed: Int = 0) -> G
     fails TooLarge {
   claim fails == (old start.tokens.size > size_limit)
   claim if succeeds { result.size_limit == size_limit and result.seed == seed }
+  claim if succeeds {
+    result.latest().number == 0 and identical(result.latest().sequence(), old start)
+  }
 
   if start.tokens.size > size_limit { fail TooLarge { size_limit } }
   Growth { history: [Stage { branching: Branching(start), parents: [] }], size_limit, seed }
 }
 
-pub fn Growth.latest(self) -> Generation<S> { Generation.new(@history, @history.size - 1) }
+pub fn Growth.latest(self) -> Generation<S> {
+  claim result.number == @history.size - 1
+
+  Generation.new(@history, @history.size - 1)
+}
 
 // Returns a generation by its number, or none if it hasn't been grown. The start is number 0.
 pub fn Growth.generation(self, number: Int) -> Generation<S>? {
+  claim (result is not none) == (0 <= number <= @latest().number)
+  claim if result is some(found) {
+    found.number == number and identical(found.sequence(), @history[number].branching.sequence)
+  }
+
   if 0 <= number < @history.size { Generation.new(@history, number) } else { none }
 }
 

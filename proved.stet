@@ -21,6 +21,23 @@ pub fn step_by_any_rules(edit growth: Growth<Int>, answers: [Rewrite<Int>?]) {
   growth.step(site => answers[site.index] else fail RuleFailed {})
 }
 
+// Whatever a step does, each earlier generation reads as it did, and has the same parents.
+pub fn the_past_is_kept(
+  edit growth: Growth<Int>,
+  answers: [Rewrite<Int>],
+  number: Int,
+  index: Int,
+) {
+  claim growth.latest().number == (old growth).latest().number + if succeeds { 1 } else { 0 }
+  claim if (old growth).generation(number) is some(was) {
+    growth.generation(number) is some(now)
+      and now.tokens() == was.tokens()
+      and now.site(index)?.parent()?.index == was.site(index)?.parent()?.index
+  }
+
+  growth.step(site => answers[site.index])
+}
+
 // A step only panics if the rules do, or if alternatives are nested too deep for the stack.
 pub fn step_by_rules_that_return(edit growth: Growth<Int>, answers: [Rewrite<Int>]) {
   claim never panics except ["deep recursion"]

@@ -22,7 +22,11 @@ Unbalanced is Shown {
 }
 
 // Returns these symbols in a row, with no branches.
-pub fn Sequence.new(symbols: [S]) -> Sequence<S> { Sequence<S> { tokens: [] }.then(symbols) }
+pub fn Sequence.new(symbols: [S]) -> Sequence<S> {
+  claim identical(result.tokens, in_a_row(symbols))
+
+  Sequence<S> { tokens: [] }.then(symbols)
+}
 
 // Returns the sequence that has exactly these tokens, such as those that were read from a file.
 pub fn Sequence.from_tokens(take tokens: List<Token<S>>) -> Sequence<S> fails Unbalanced {
@@ -52,6 +56,8 @@ internal fn Sequence.from_balanced(take tokens: List<Token<S>>) -> Sequence<S> {
 
 // Continues the main axis with these symbols.
 pub fn Sequence.then(take self, symbols: [S]) -> Sequence<S> {
+  claim identical(result.tokens, old @tokens + in_a_row(symbols))
+
   var tokens = take @tokens
   for symbol in symbols { tokens.push(:symbol(symbol)) }
   Sequence { tokens }
@@ -59,6 +65,8 @@ pub fn Sequence.then(take self, symbols: [S]) -> Sequence<S> {
 
 // Continues the main axis with a sequence, which may have branches of its own.
 pub fn Sequence.join(take self, take rest: Sequence<S>) -> Sequence<S> {
+  claim identical(result.tokens, old @tokens + old rest.tokens)
+
   spec front = @tokens
   spec back = rest.tokens
 
@@ -73,10 +81,16 @@ pub fn Sequence.join(take self, take rest: Sequence<S>) -> Sequence<S> {
 }
 
 // Adds a side branch of these symbols.
-pub fn Sequence.branch(take self, symbols: [S]) -> Sequence<S> { @graft(Sequence.new(symbols)) }
+pub fn Sequence.branch(take self, symbols: [S]) -> Sequence<S> {
+  claim identical(result.tokens, old @tokens + bracketed(in_a_row(symbols)))
+
+  @graft(Sequence.new(symbols))
+}
 
 // Adds a sequence, which may have branches of its own, as a side branch.
 pub fn Sequence.graft(take self, take side: Sequence<S>) -> Sequence<S> {
+  claim identical(result.tokens, old @tokens + bracketed(old side.tokens))
+
   spec front = @tokens
   spec inner = side.tokens
 
@@ -107,6 +121,14 @@ Sequence<S: Owned + Copy + Shown> is Shown {
 
     words.join(" ")
   }
+}
+
+pub spec fn in_a_row<S>(symbols: [S]) -> [Token<S>] {
+  symbols.map(symbol => Token<S>.symbol(symbol))
+}
+
+pub spec fn bracketed<S>(tokens: [Token<S>]) -> [Token<S>] {
+  [Token<S>.open] + tokens + [Token<S>.close]
 }
 
 // The number of branches that are open just before the token at `index`.
