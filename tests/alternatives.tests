@@ -80,6 +80,13 @@ test "an alternative can have alternatives of its own" {
   expect is_about(text.count("b"), 4000)
 }
 
+test "alternatives may nest deeply" {
+  var nested = numbered([0.0, 1.0]), growth = zeros(1)
+  for _ in 0..200 { nested = :one_of([(0.0, :cut), (1.0, nested)]) }
+  growth.step(_ => nested)
+  expect "{growth.latest()}" == "1"
+}
+
 test "an alternative can be a cut" {
   var growth = start("[Xy]".repeat(10_000), size_limit: 40_000)
   [text] = grow(edit growth, 1, site => {

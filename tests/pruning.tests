@@ -45,6 +45,19 @@ test "the rules aren't asked about what's cut off" {
   expect asked == "a%d"
 }
 
+test "what's cut off is still context for the other rules of that step" {
+  var growth = start("a%b")
+  expect grow(edit growth, 1, site => {
+    if site.ahead()?.ahead()?.symbol == 'b' { :replace(parse("y")) } else { rules(site) }
+  }) == ["y"]
+}
+
+test "the start keeps its empty branches, and the first step drops them" {
+  var growth = start("[]a[[]]")
+  growth.step(rules)
+  expect growth.generation(0).map(spell) == "[]a[[]]" and spell(growth.latest()) == "a"
+}
+
 test "what's pruned doesn't count toward the limit" {
   var exact = start("AAAAAAA[[%A]]", size_limit: 14), short = start("AAAAAAA[[%A]]", size_limit: 13)
   expect grow(edit exact, 1, rules) == ["A".repeat(14)]

@@ -15,6 +15,17 @@ test "symbols are replaced inside their branches" {
   expect grow(edit growth, 2, site => replacing(site, 'X', "F[X]X")) == ["F[X]X", "F[F[X]X]F[X]X"]
 }
 
+// The proofs of what a step writes don't cover rules that change something as they go.
+test "rules that count are asked once about each symbol, in order" {
+  var growth = Growth.new(Sequence<Int>([0]).branch([0, 0]).then([0]), size_limit: 6), asked = 0
+  growth.step(_ => {
+    asked += 1
+    :one_of([(1.0, :replace(Sequence([asked])))])
+  })
+
+  expect "{growth.latest()}" == "1 [ 2 3 ] 4"
+}
+
 test "an empty sequence stays empty" {
   var growth = start("AA")
   expect grow(edit growth, 2, site => replacing(site, 'A', "")) == ["", ""]
@@ -60,6 +71,7 @@ test "a generation may be as large as the limit, counting its brackets, and no l
   expect grow(edit exact, 1, site => replacing(site, 'A', "B[C]")) == ["[B[C]]"]
   expect short.step(site => replacing(site, 'A', "B[C]")) fails TooLarge { size_limit: 5 }
   expect Growth.new(parse("[A]"), size_limit: 2) fails TooLarge { size_limit: 2 }
+  expect "{TooLarge { size_limit: 2 }}".ends_with("than its size_limit of 2")
 }
 
 test "a refused step leaves the growth intact, and it can go on by other rules" {
