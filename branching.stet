@@ -114,8 +114,6 @@ pub fn Branching.toward_tips(self, index: Size, is_wanted: fn(S) -> Bool) -> Lis
   var found = List<Size>(), at = index + 1
   while at < @ends[index] {
     invariant index < at <= @ends[index]
-    invariant every place in 1..found.size { found[place - 1] < found[place] }
-    invariant every tip in found { tip < at }
     invariant every tip: Size {
       found.has(tip) == (tip < at and is_next_above(@tokens(), index, tip, is_wanted))
     }

@@ -124,10 +124,10 @@ pub fn no_branch_is_left_empty(edit growth: Growth<Int>, answers: [Rewrite<Int>]
   }
 
   growth.step(site => answers[site.index])
-  prove every fates: List<Fate<Int>> { has_no_empty_branch(pruned(written(fates))) } by {
-    pruning_is_complete(written(fates))
-  }
+  prove every fates: List<Fate<Int>> { has_no_empty_branch(pruned(written(fates))) }
 }
+
+// The rest of this file is only what those proofs need.
 
 // Whether these are right fates, by the answers in a list.
 spec fn follow(tokens: [Token<Int>], answers: [Rewrite<Int>], fates: [Fate<Int>]) -> Bool {
@@ -136,6 +136,7 @@ spec fn follow(tokens: [Token<Int>], answers: [Rewrite<Int>], fates: [Fate<Int>]
   }
 }
 
+// Whether one of the entries is this symbol, with this parent.
 spec fn has_child(entries: [Entry<Int>], parent: Int, symbol: Int) -> Bool {
   any entry in entries {
     entry.parent == parent and entry.token is :symbol(there) and there == symbol
@@ -195,17 +196,6 @@ proof fn cut_writes_nothing(
       not lies_below(tokens, cut, index) and (index != cut or answers[cut] is :cut_after(_))
     }
   }
-
-  prove is_right_fate(tokens, fates, cut)
-  prove every index in cut + 1..tokens.size {
-    if tokens[index] is :symbol(_) and lies_below(tokens, cut, index) {
-      stays_open(tokens, cut, index + 1)
-    }
-  }
-
-  prove every index in cut + 1..tokens.size {
-    if stays_open(tokens, cut, index + 1) { is_cut_off(tokens, fates, index) }
-  }
 }
 
 proof fn stays_where_nothing_cuts(
@@ -221,15 +211,6 @@ proof fn stays_where_nothing_cuts(
   }
 
   claim fates[index].tokens.size == 1 and fates[index].tokens[0] == tokens[index]
-
-  prove every lower in 0..index {
-    if fates[lower].cuts {
-      tokens[lower] is :symbol(_) and answers[lower] is not :keep | :replace(_)
-    }
-  }
-
-  prove not is_cut_off(tokens, fates, index)
-  prove is_right_fate(tokens, fates, index)
 }
 
 spec fn has_no_empty_branch(entries: [Entry<Int>]) -> Bool {
@@ -238,13 +219,7 @@ spec fn has_no_empty_branch(entries: [Entry<Int>]) -> Bool {
   }
 }
 
-proof fn pruning_is_complete(entries: [Entry<Int>]) {
-  claim has_no_empty_branch(pruned(entries))
-  decreases entries.size
-
-  if entries.size > 0 { pruning_is_complete(entries[..entries.size - 1]) }
-}
-
+// Without alternatives there's only one right fate for each token, so two steps write the same.
 proof fn plain_answers_decide_the_size(
   tokens: [Token<Int>],
   answers: [Rewrite<Int>],
@@ -257,37 +232,9 @@ proof fn plain_answers_decide_the_size(
   claim front.size < all.size or pruned(written(front)).size == pruned(written(all)).size
   claim not overflows(written(front), size_limit) or pruned(written(all)).size > size_limit
 
-  prove front.size == 0 or is_right_fate(tokens, front, 0)
-  prove front.size <= all.size
-
-  plain_answers_decide_the_fates(tokens, answers, all, front, front.size)
   same_fates_write_the_same(all, front)
   if overflows(written(front), size_limit) {
     overflow_is_final(written(all), written(front).size, size_limit)
-  }
-}
-
-proof fn plain_answers_decide_the_fates(
-  tokens: [Token<Int>],
-  answers: [Rewrite<Int>],
-  all: [Fate<Int>],
-  front: [Fate<Int>],
-  count: Int,
-) {
-  require 0 <= count <= front.size <= all.size,
-    follow(tokens, answers, all),
-    follow(tokens, answers, front)
-  require every answer in answers { answer is not :one_of(_) }
-  claim every index in 0..count {
-    all[index].cuts == front[index].cuts and identical(all[index].tokens, front[index].tokens)
-  }
-
-  decreases count
-
-  if count > 0 {
-    plain_answers_decide_the_fates(tokens, answers, all, front, count - 1)
-    prove is_cut_off(tokens, all, count - 1) == is_cut_off(tokens, front, count - 1)
-    prove is_right_fate(tokens, all, count - 1) and is_right_fate(tokens, front, count - 1)
   }
 }
 

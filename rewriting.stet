@@ -51,11 +51,12 @@ pub fn successor<S: Owned + Copy, E>(
   while index < current.tokens().size {
     invariant next.open_count() == depth(current.tokens(), index)
     invariant leads_back(next.tokens, next.parents, current.tokens())
-    invariant next.size_limit == size_limit
     invariant fates.size == index and are_right_fates(tokens, fates)
     invariant have_answers_of(current, rules, fates)
-    invariant not is_cut_off(tokens, fates, index)
     invariant identical(next.added, written(fates))
+
+    // A cut jumps to the end of its branch, so the loop never stands on what's been cut off.
+    invariant not is_cut_off(tokens, fates, index)
 
     if current.site(index) is some(site) {
       answer = rules(site)

@@ -99,13 +99,17 @@ pub fn Sequence.graft(take self, take side: Sequence<S>) -> Sequence<S> {
   tokens.append(take side.tokens)
   tokens.push(:close)
 
-  // The front keeps its depths, and the side branch lies one level deeper than it did.
+  // The front keeps its depths. Users' programs prove this again, and the steps keep that short.
   proof depth_within(tokens, front, 0)
   prove depth(tokens, front.size) == 0
   prove depth(tokens, front.size + 1) == 1
-  proof depth_within(tokens, inner, front.size + 1)
-  prove depth(tokens, tokens.size - 1) == 1
-  prove depth(tokens, tokens.size) == 0
+
+  // The side branch lies one level deeper than it did, until the last bracket closes it.
+  proof {
+    depth_within(tokens, inner, front.size + 1)
+    prove depth(tokens, tokens.size - 1) == 1
+    prove depth(tokens, tokens.size) == 0
+  }
 
   Sequence { tokens }
 }

@@ -50,10 +50,6 @@ proof fn one_more_fate<S: Owned + Copy>(tokens: [Token<S>], fates: [Fate<S>], fa
   claim are_right_fates(tokens, more)
   claim identical(written(more), written(fates) + stamped(fate.tokens, fates.size))
   claim not is_cut_off(tokens, more, fates.size)
-
-  prove every index in 0..=fates.size {
-    is_cut_off(tokens, more, index) == is_cut_off(tokens, fates, index)
-  }
 }
 
 // Jumping to `end` after a symbol passes over all that it cuts off, and nothing else.
@@ -67,10 +63,4 @@ proof fn skips_just_the_cut<S: Owned + Copy>(tokens: [Token<S>], fates: [Fate<S>
 
   claim are_right_fates(tokens, more)
   claim not is_cut_off(tokens, more, end)
-
-  prove every index in 0..=end {
-    is_cut_off(tokens, more, index) == is_cut_off(tokens, fates, index)
-  }
-
-  prove every index in fates.size..end { is_cut_off(tokens, fates, index) }
 }
