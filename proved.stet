@@ -3,7 +3,7 @@
 
 part harms
 
-import ./lsystem { Growth, Rewrite, Site }
+import ./lsystem { Growth, Rewrite, Sequence, Site }
 import ./paths { is_next_above, is_next_ahead, is_next_below, lies_below, stays_open }
 import ./sequence { Token, depth }
 import ./steps {
@@ -48,6 +48,20 @@ pub fn step_by_rules_that_return(edit growth: Growth<Int>, answers: [Rewrite<Int
   } else {
     fail RuleFailed {}
   })
+}
+
+pub fn start_and_read(
+  take start: Sequence<Int>,
+  size_limit: Size,
+  grown: Growth<Int>,
+  number: Int,
+) {
+  claim never panics
+  claim terminates
+
+  _ = grown.latest().sites()
+  _ = grown.generation(number)?.site(number)
+  _ = Growth.new(start, size_limit)
 }
 
 // Any set of symbols may be the wanted ones.
