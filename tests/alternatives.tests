@@ -136,6 +136,18 @@ test "a seed grows what it grew in earlier versions" {
     == ["XabcdXdXcbbdXbccXXdadXcb", "XcdcdXcddbdbcdcbdXdacddb"]
 }
 
+test "only the alternatives that are picked count toward the limit" {
+  seed = each(0..5)
+  answer = Rewrite<Char>.one_of([(1.0, :keep), (1.0, :replace(parse("a[b]")))])
+  var roomy = start("X".repeat(64), seed: seed)
+  text = grow(edit roomy, 1, _ => answer)[0]
+
+  var exact = start("X".repeat(64), text.size, seed)
+  var short = start("X".repeat(64), text.size - 1, seed)
+  expect grow(edit exact, 1, _ => answer) == [text]
+  expect short.step(_ => answer) fails TooLarge { .. }
+}
+
 test "a refused step doesn't change what's picked later" {
   var growth = start("X".repeat(64), size_limit: 64, seed: 7)
   expect growth.step(_ => :one_of([(1.0, :replace(parse("XX")))])) fails TooLarge { .. }
