@@ -17,4 +17,4 @@
 ## Other rules
 - A step drops the brackets of every branch that has no symbols, whether it was cut, erased or written that way by a rule. The starting sequence is kept as it's given.
 - The rules aren't asked about symbols that a cut has removed, though other rules still see them as context in that step.
-- Weights needn't add up to 1, and an alternative of weight 0 is never picked. A step is refused if a list that it has to pick from has a negative or NaN weight, or a total that's 0 or infinite.
+- Weights needn't add up to 1, and an alternative of weight 0 is never picked. A step is refused if a list that it has to pick from has a negative or NaN weight, or a total that's 0 or infinite. `BadWeights` then has the symbol's index and the whole of that list.

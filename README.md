@@ -75,15 +75,33 @@ History takes 24 bytes for each symbol or bracket of each generation, besides th
 
 ## What's proved
 
-- Brackets are balanced in every sequence and every generation.
-- The calls that look toward the root, toward the tips and ahead give exactly the nearest wanted symbols on those paths, and never one in a sibling branch. paths.stet defines the paths.
-- No generation is over the size limit. A step that fails changes nothing, and one that succeeds adds one generation and leaves the earlier ones alone.
+- **Brackets** are balanced in every sequence and every generation. `Sequence`, `then`, `branch`, `join` and `graft` put symbols where they say.
+- **Context.** The calls that look toward the root, toward the tips and ahead give exactly the nearest wanted symbols on those paths, in order, and never one in a sibling branch. paths.stet defines the paths.
+- **A step** writes exactly what your rules answer for each symbol, in order, less the empty branches. Every answer is about the generation before, so no rule sees what another wrote. Of a list of alternatives, it writes one whose weight is above 0. steps.stet defines a step.
+- **A cut** leaves nothing of the rest of its branch but the stump, and removes no other symbol. No grown generation has an empty branch.
+- **Parents.** Each symbol's parent is the one that was kept or replaced to make it, and only those of the start have none. `ancestors` follows the parents all the way to the start.
+- **The limit.** No generation is over it, and a step only fails with `TooLarge` if what has been written can't fit, whatever the remaining symbols become.
+- **History.** The start is kept as it's given. A step that fails changes nothing, and one that succeeds adds one generation and leaves the earlier ones alone. `latest`, `generation`, `site` and `sites` give what they say.
+- **`BadWeights`** has the index of a symbol, and a whole list of weights that your rules gave for it.
+- **No panics.** `Growth.new`, `step`, `latest`, `generation`, `site`, `sites`, `parent`, `ancestors` and the context calls always end, and never panic, if that's true of the functions that you pass them.
 
-The package is generic, so the proofs are checked for symbols of Int, under rules that may give any answer (proved.stet), and for the symbols of the demo. They're about calls that return, and don't rule out a panic.
+Where the proofs stop:
+
+- The package is generic, so they're checked for symbols of Int, under rules that may give any answer (proved.stet and harms.stet). The claims on the package's own functions are also checked for the demo's symbols, as far as it uses them.
+- What's said of your rules' answers, or of which symbols you want, only covers functions that change nothing and use no port.
+- They don't say which alternative is picked. So where there are alternatives, `TooLarge` is only proved to mean that some of the possible picks wouldn't fit.
+- A step can still run out of stack if alternatives are nested too deep, and any call can run out of memory. Building and printing a sequence aren't proved free of panics.
+- They assume what std and `random` claim.
 
 ## What's only tested
 
-- What a step writes, what a cut removes, who each symbol's parent is, that a generation which fits is never refused for its size, and the order of `toward_tips`. These are compared with a slow model on real trees (tests/model.tests), and with examples.
-- That alternatives follow their weights, that bad weights are refused, and that a seed repeats.
-- That `then`, `branch`, `join` and `graft` put symbols where they say, and that `latest` and `generation` return the right generation.
+- That alternatives are picked in proportion to their weights, by samples of up to 20 alternatives, and that any place in a list of 70,000 can be picked.
+- That only the alternatives that are picked count toward the limit.
+- Which weights are refused: that bad ones always are, and good ones never.
+- That a seed repeats, that each of its bits matters, and that the luck doesn't repeat in 300 generations. One seed's picks are recorded, since `random` doesn't promise that its weighted picks stay the same from one release of Stet to the next.
+- That the rules are asked once about each symbol, in order, and not about what's cut off. That a rule's own failure reaches you, and that rules which keep a count work too.
+- How sequences and failures print, and the numbers in `Unbalanced` and `TooLarge`.
+- That a program which imports the package can prove it for its own symbols and rules (test/importer.sh tries two kinds).
 - Size: test/large.stet grows a generation of 4 million tokens, and 2,000 generations of a filament, in about a second.
+
+Context, steps and parents are also compared with a slow model on real trees (tests/model.tests), which would catch a mistake in the definitions that the proofs use.
