@@ -61,6 +61,10 @@ test "a rare alternative is neither lost nor rounded up" {
   expect is_share(picks([0.999, 0.001], 50_000).count(pick => pick == 1), 50_000, 0.001)
 }
 
+test "equal weights get equal shares, even if they're the smallest that there are" {
+  expect is_share(picks([5e-324, 5e-324], 10_000).count(pick => pick == 0), 10_000, 0.5)
+}
+
 test "one symbol's pick says nothing about a later one's" {
   picked = picks([1.0, 1.0], 10_000)
   for distance in 1..=300 {
