@@ -65,6 +65,19 @@ test "equal weights get equal shares, even if they're the smallest that there ar
   expect is_share(picks([5e-324, 5e-324], 10_000).count(pick => pick == 0), 10_000, 0.5)
 }
 
+// Halving and doubling these weights is exact, so their proportions are the same at every scale,
+// from the smallest float to where the total is nearly infinite.
+test "only the proportions of the weights matter, and not their scale" (parts: [u8; 4]) {
+  weights = parts.map(part => F64(part)) + [1.0]
+  expected = picks(weights, 50)
+  for least in [5e-324, 1.0 / 2.0.powi(30), 2.0.powi(950)] {
+    for doublings in 0..64 by 3 {
+      scale = least * 2.0.powi(doublings)
+      expect picks(weights.map(weight => weight * scale), 50) == expected
+    }
+  }
+}
+
 test "one symbol's pick says nothing about a later one's" {
   picked = picks([1.0, 1.0], 10_000)
   for distance in 1..=300 {
