@@ -95,11 +95,32 @@ fn choose<S: Owned + Copy>(answer: Rewrite<S>, site: Site<S>, edit rng: Rng) -> 
   choose(alternatives[picked].1, site, edit rng)
 }
 
-// `weighted` would count a negative or NaN weight as 0, and so hide a slip in the user's formula.
+// Returns a position in `weights`, each as likely as its share of their total.
+//
+// `Rng.weighted` won't do. It counts a negative or NaN weight as 0, which would hide a slip in the
+// user's formula, it's unfair to tiny weights, and its picks may change in a later release of Stet.
 fn pick(weights: [F64], edit rng: Rng) -> Size? {
   claim if result is some(picked) { picked < weights.size and weights[picked] > 0.0 }
 
-  if weights.all(weight => weight >= 0.0) { try rng.weighted(weights) } else { none }
+  total = weights.sum()
+  if not (weights.all(weight => weight >= 0.0) and total > 0.0 and total.is_finite()) {
+    return none
+  }
+
+  // Shares are compared, since `draw * total` would lose most of its digits if the total were tiny.
+  draw = rng.float()
+  var so_far = 0.0
+  for at, weight in weights {
+    invariant identical(so_far, weights[..at].sum())
+    invariant so_far >= 0.0 and not (draw < so_far / total)
+
+    so_far += weight
+    if draw < so_far / total { return at }
+  }
+
+  // The last sum is the total itself, so rounding leaves no draw without an alternative.
+  prove identical(so_far, total) and so_far / total == 1.0
+  panic("the shares add up to 1, and a draw is less than that")
 }
 
 // Writes what becomes of a symbol, and returns the index of the next token that isn't cut off.
