@@ -82,7 +82,7 @@ History takes 24 bytes for each symbol or bracket of each generation, besides th
 - **Parents.** Each symbol's parent is the one that was kept or replaced to make it, and only those of the start have none. `ancestors` follows the parents all the way to the start.
 - **The limit.** No generation is over it, and a step only fails with `TooLarge` if what has been written can't fit, whatever the remaining symbols become.
 - **History.** The start is kept as it's given. A step that fails changes nothing, and one that succeeds adds one generation and leaves the earlier ones alone. `latest`, `generation`, `site` and `sites` give what they say.
-- **`BadWeights`** has the index of a symbol, and a whole list of weights that your rules gave for it.
+- **Weights.** A step never picks from a list that has a negative or NaN weight, or no finite total above 0, and it refuses no other list. `BadWeights` has the index of a symbol, and the whole of such a list, which your rules gave for it and didn't put under a weight of 0.
 - **No panics.** `Growth.new`, `step`, `latest`, `generation`, `site`, `sites`, `parent`, `ancestors` and the context calls always end, and never panic, if that's true of the functions that you pass them.
 
 Where the proofs stop:
@@ -97,7 +97,6 @@ Where the proofs stop:
 
 - That alternatives are picked in proportion to their weights, by samples of up to 20 alternatives, that scaling the weights changes no pick, down to the smallest float, and that any place in a list of 70,000 can be picked.
 - That only the alternatives that are picked count toward the limit.
-- Which weights are refused: that bad ones always are, and good ones never.
 - That a seed repeats, that each of its bits matters, and that the luck doesn't repeat in 300 generations. One seed's picks are recorded, and picking only uses the parts of `random` that it promises to keep the same from one release of Stet to the next.
 - That the rules are asked once about each symbol, in order, and not about what's cut off. That a rule's own failure reaches you, and that rules which keep a count work too.
 - How sequences and failures print, and the numbers in `Unbalanced` and `TooLarge`.

@@ -8,7 +8,7 @@ import ./draft
 import ./generation { Stage, is_lineage }
 import ./rewriting
 import ./sequence
-import ./steps { cannot_fit, is_successor, were_offered }
+import ./steps { cannot_fit, is_successor, is_rightly_refused }
 
 pub type Token<S> = sequence.Token<S>
 pub type Sequence<S: Owned + Copy> = sequence.Sequence<S>
@@ -79,7 +79,7 @@ pub fn Growth.step<S: Owned + Copy, E>(edit self, rules: fn(Site<S>) -> Rewrite<
   }
 
   claim if fails TooLarge(_) { cannot_fit(@latest(), rules, @size_limit) }
-  claim if fails BadWeights(bad) { were_offered(@latest(), rules, bad) }
+  claim if fails BadWeights(bad) { is_rightly_refused(@latest(), rules, bad) }
 
   // Each generation has its own random numbers, so a step that's refused doesn't use any up.
   var rng = random.stream(@seed, @history.size)

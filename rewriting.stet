@@ -8,8 +8,8 @@ import ./generation { Generation, Site, Stage, leads_back }
 import ./paths { is_branch_end }
 import ./sequence { Sequence, Token, depth }
 import ./steps {
-  Fate, allows, are_right_fates, cannot_fit, has_weights, have_answers_of, is_cut_off, is_successor,
-  overflows, stamped, were_offered, written,
+  Fate, allows, are_good_weights, are_right_fates, cannot_fit, may_reach, have_answers_of,
+  is_cut_off, is_successor, overflows, stamped, is_rightly_refused, written,
 }
 
 // What a rule does with a symbol.
@@ -43,7 +43,7 @@ pub fn successor<S: Owned + Copy, E>(
 
   claim if succeeds { is_successor(current, rules, result) }
   claim if fails TooLarge(_) { cannot_fit(current, rules, size_limit) }
-  claim if fails BadWeights(bad) { were_offered(current, rules, bad) }
+  claim if fails BadWeights(bad) { is_rightly_refused(current, rules, bad) }
 
   spec tokens = current.tokens()
   spec var fates: List<Fate<S>> = []
@@ -87,7 +87,8 @@ fn choose<S: Owned + Copy>(answer: Rewrite<S>, site: Site<S>, edit rng: Rng) -> 
     if succeeds and allows(result, site.symbol, fate) { allows(answer, site.symbol, fate) }
   }
 
-  claim if fails bad { bad.index == site.index and has_weights(answer, bad.weights) }
+  claim if fails bad { bad.index == site.index and may_reach(answer, bad.weights) }
+  claim if fails bad { not are_good_weights(bad.weights) }
 
   :one_of(alternatives) = answer else return answer
   weights = alternatives.map(((weight, _)) => weight)
@@ -100,6 +101,7 @@ fn choose<S: Owned + Copy>(answer: Rewrite<S>, site: Site<S>, edit rng: Rng) -> 
 // `Rng.weighted` won't do. It counts a negative or NaN weight as 0, which would hide a slip in the
 // user's formula, it's unfair to tiny weights, and its picks may change in a later release of Stet.
 fn pick(weights: [F64], edit rng: Rng) -> Size? {
+  claim (result is not none) == are_good_weights(weights)
   claim if result is some(picked) { picked < weights.size and weights[picked] > 0.0 }
 
   total = weights.sum()

@@ -32,15 +32,16 @@ pub spec fn cannot_fit<S: Owned + Copy, E>(
   }
 }
 
-// Whether the rules gave these weights for the symbol at this index.
-pub spec fn were_offered<S: Owned + Copy, E>(
+// Whether the rules gave these weights for the symbol at this index, and they really are bad.
+pub spec fn is_rightly_refused<S: Owned + Copy, E>(
   current: Generation<S>,
   rules: fn(Site<S>) -> Rewrite<S> fails E,
   bad: BadWeights,
 ) -> Bool {
   current.site(bad.index) is some(site)
     and rules(site) returns answer
-    and has_weights(answer, bad.weights)
+    and may_reach(answer, bad.weights)
+    and not are_good_weights(bad.weights)
 }
 
 // Whether each answer is what the rules say of that symbol in `current`. So none of them depends on
@@ -71,17 +72,28 @@ pub spec fn allows<S: Owned + Copy>(answer: Rewrite<S>, symbol: S, fate: Fate<S>
     :replace(replacement) => identical(fate.tokens, replacement.tokens) and not fate.cuts
     :cut => fate.tokens.is_empty() and fate.cuts
     :cut_after(stump) => identical(fate.tokens, stump.tokens) and fate.cuts
-    :one_of(alternatives) => any alternative in alternatives {
-      alternative.0 > 0.0 and allows(alternative.1, symbol, fate)
-    }
+    :one_of(alternatives) => are_good_weights(weights_of(alternatives))
+      and any alternative in alternatives {
+        alternative.0 > 0.0 and allows(alternative.1, symbol, fate)
+      }
   }
 }
 
-// Whether these are the weights of an answer's alternatives, or of some that are nested in those.
-pub spec fn has_weights<S: Owned + Copy>(answer: Rewrite<S>, weights: [F64]) -> Bool {
+pub spec fn weights_of<S: Owned + Copy>(alternatives: [(F64, Rewrite<S>)]) -> [F64] {
+  alternatives.map(alternative => alternative.0)
+}
+
+// Whether no weight is negative or NaN, and their total is finite and above 0.
+pub spec fn are_good_weights(weights: [F64]) -> Bool {
+  0.0 < weights.sum() < F64.infinity() and every weight in weights { weight >= 0.0 }
+}
+
+// Whether these are the weights of an answer's alternatives, or of some that are nested in one that
+// may be picked.
+pub spec fn may_reach<S: Owned + Copy>(answer: Rewrite<S>, weights: [F64]) -> Bool {
   :one_of(alternatives) = answer else return false
-  identical(weights, alternatives.map(alternative => alternative.0))
-    or any alternative in alternatives { has_weights(alternative.1, weights) }
+  identical(weights, weights_of(alternatives))
+    or any alternative in alternatives { alternative.0 > 0.0 and may_reach(alternative.1, weights) }
 }
 
 // Whether the token at `index` is in the rest of the branch of a symbol that cuts. The bracket that
