@@ -1,4 +1,4 @@
-// Grows millions of symbols, and then thousands of generations, in a built program.
+// Tries the package at its largest sizes, in a built program.
 
 import lsystem { Growth, Rewrite, Sequence, Site, TooLarge }
 
@@ -52,7 +52,20 @@ fn grow_long(steps: Int) {
   check(line.all(site => site.index == steps / 2), "a symbol has stayed in its place")
 }
 
+// A rule folds a long list of chances into alternatives that are each nested in the one before.
+fn choose_deep(levels: Int) {
+  var growth = Growth.new(Sequence<Part>([:bud]), size_limit: 1)
+  growth.step(_ => {
+    var answer = Rewrite<Part>.replace(Sequence<Part>([:stem(7)]))
+    for _ in 0..levels { answer = :one_of([(0.0, :cut), (1.0, answer)]) }
+    answer
+  })
+
+  check("{growth.latest()}" == "stem(7)", "the innermost answer was written")
+}
+
 fn main() {
   grow_wide(20)
   grow_long(2000)
+  choose_deep(1_000_000)
 }
