@@ -38,9 +38,9 @@ pub fn the_past_is_kept(
   growth.step(site => answers[site.index])
 }
 
-// A step only panics if the rules do, or if alternatives are nested too deep for the stack.
+// A step only panics if the rules do.
 pub fn step_by_rules_that_return(edit growth: Growth<Int>, answers: [Rewrite<Int>]) {
-  claim never panics except ["deep recursion"]
+  claim never panics
   claim terminates
 
   growth.step(site => if site.index < answers.size {
