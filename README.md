@@ -90,7 +90,7 @@ Where the proofs stop:
 - The package is generic, so they're checked for symbols of Int, under rules that may give any answer (proved.stet and harms.stet). The claims on the package's own functions are also checked for the demo's symbols, as far as it uses them.
 - What's said of your rules' answers, or of which symbols you want, only covers functions that change nothing and use no port.
 - They don't say which alternative is picked. So where there are alternatives, `TooLarge` is only proved to mean that some of the possible picks wouldn't fit.
-- A step can still run out of stack if alternatives are nested too deep, and any call can run out of memory. Building and printing a sequence aren't proved free of panics.
+- Any call can still run out of memory. Building and printing a sequence aren't proved free of panics.
 - They assume what std and `random` claim.
 
 ## What's only tested
@@ -101,6 +101,6 @@ Where the proofs stop:
 - That the rules are asked once about each symbol, in order, and not about what's cut off. That a rule's own failure reaches you, and that rules which keep a count work too.
 - How sequences and failures print, and the numbers in `Unbalanced` and `TooLarge`.
 - That a program which imports the package can prove it for its own symbols and rules (test/importer.sh tries two kinds).
-- Size: test/large.stet grows a generation of 4 million tokens, and 2,000 generations of a filament, in about a second.
+- Size: test/large.stet grows a generation of 4 million tokens and 2,000 generations of a filament, and picks through alternatives nested a million deep, in about a second.
 
 Context, steps and parents are also compared with a slow model on real trees (tests/model.tests), which would catch a mistake in the definitions that the proofs use.

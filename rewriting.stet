@@ -90,10 +90,24 @@ fn choose<S: Owned + Copy>(answer: Rewrite<S>, site: Site<S>, edit rng: Rng) -> 
   claim if fails bad { bad.index == site.index and may_reach(answer, bad.weights) }
   claim if fails bad { not are_good_weights(bad.weights) }
 
-  :one_of(alternatives) = answer else return answer
-  weights = alternatives.map(((weight, _)) => weight)
-  picked = pick(weights, edit rng) else fail BadWeights { index: site.index, weights }
-  choose(alternatives[picked].1, site, edit rng)
+  var chosen: read Rewrite<S> = answer
+  while chosen is :one_of(alternatives) {
+    invariant every fate: Fate<S> {
+      if allows(chosen, site.symbol, fate) { allows(answer, site.symbol, fate) }
+    }
+
+    invariant every list: List<F64> {
+      if may_reach(chosen, list) { may_reach(answer, list) }
+    }
+
+    decreases answer_count(chosen)
+
+    weights = alternatives.map(((weight, _)) => weight)
+    picked = pick(weights, edit rng) else fail BadWeights { index: site.index, weights }
+    chosen = alternatives[picked].1
+  }
+
+  chosen
 }
 
 // Returns a position in `weights`, each as likely as its share of their total.

@@ -1,6 +1,15 @@
-// What the proof of `successor` needs, to keep a list of fates beside the draft.
+// What the proofs of `choose` and `successor` need. The second keeps a list of fates beside the
+// draft.
 
 part of rewriting
+
+// How many answers this one is made of, counting itself.
+spec fn answer_count<S: Owned + Copy>(answer: Rewrite<S>) -> Int {
+  claim result > 0
+
+  :one_of(alternatives) = answer else return 1
+  1 + alternatives.sum(alternative => answer_count(alternative.1))
+}
 
 // The fate that an answer without alternatives gives a symbol.
 spec fn fate_of<S: Owned + Copy>(answer: Rewrite<S>, symbol: S) -> Fate<S> {
