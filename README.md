@@ -83,14 +83,14 @@ History takes 24 bytes for each symbol or bracket of each generation, besides th
 - **The limit.** No generation is over it, and a step only fails with `TooLarge` if what has been written can't fit, whatever the remaining symbols become.
 - **History.** The start is kept as it's given. A step that fails changes nothing, and one that succeeds adds one generation and leaves the earlier ones alone. `latest`, `generation`, `site` and `sites` give what they say.
 - **Weights.** A step never picks from a list that has a negative or NaN weight, or no finite total above 0, and it refuses no other list. `BadWeights` has the index of a symbol, and the whole of such a list, which your rules gave for it and didn't put under a weight of 0.
-- **No panics.** `Growth.new`, `step`, `latest`, `generation`, `site`, `sites`, `parent`, `ancestors` and the context calls always end, and never panic, if that's true of the functions that you pass them.
+- **No panics.** Building a sequence, printing, `Growth.new`, `step`, `latest`, `generation`, `site`, `sites`, `parent`, `ancestors` and the context calls always end, and never panic, if that's true of the functions that you pass them.
 
 Where the proofs stop:
 
 - The package is generic, so they're checked for symbols of Int, under rules that may give any answer (proved.stet and harms.stet). The claims on the package's own functions are also checked for the demo's symbols, as far as it uses them.
 - What's said of your rules' answers, or of which symbols you want, only covers functions that change nothing and use no port.
 - They don't say which alternative is picked. So where there are alternatives, `TooLarge` is only proved to mean that some of the possible picks wouldn't fit.
-- Any call can still run out of memory. Building and printing a sequence aren't proved free of panics.
+- Any call can still run out of memory.
 - They assume what std and `random` claim.
 
 ## What's only tested

@@ -3,7 +3,7 @@
 
 part harms
 
-import ./lsystem { Growth, Rewrite, Sequence, Site }
+import ./lsystem { BadWeights, Growth, Rewrite, Sequence, Site, TooLarge, Unbalanced }
 import ./paths { is_next_above, is_next_ahead, is_next_below, lies_below, stays_open }
 import ./sequence { Token, depth }
 import ./steps {
@@ -48,6 +48,26 @@ pub fn step_by_rules_that_return(edit growth: Growth<Int>, answers: [Rewrite<Int
   } else {
     fail RuleFailed {}
   })
+}
+
+pub fn build(symbols: [Int], take side: Sequence<Int>, take tokens: List<Token<Int>>) {
+  claim never panics
+  claim terminates
+
+  _ = Sequence(symbols).then(symbols).branch(symbols).graft(copy side).join(side)
+  _ = Sequence.from_tokens(tokens)
+}
+
+pub fn print(
+  growth: Growth<Int>,
+  unbalanced: Unbalanced,
+  too_large: TooLarge,
+  bad: BadWeights,
+) -> Text {
+  claim never panics
+  claim terminates
+
+  "{growth.latest()} {unbalanced} {too_large} {bad}"
 }
 
 pub fn start_and_read(
