@@ -103,4 +103,4 @@ Where the proofs stop:
 - That a program which imports the package can prove it for its own symbols and rules (test/importer.sh tries two kinds).
 - Size: test/large.stet grows a generation of 4 million tokens and 2,000 generations of a filament, and picks through alternatives nested a million deep, in about a second.
 
-Context, steps and parents are also compared with a slow model on real trees (tests/model.tests), which would catch a mistake in the definitions that the proofs use.
+Context, steps, alternatives and parents are also compared with a slow model on real trees (tests/model.tests), which would catch a mistake in the definitions that the proofs use.

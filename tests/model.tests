@@ -186,3 +186,45 @@ test "many steps agree with the model" (spare: u8, steps: List<List<Fate>>) {
   first = "a[b[a]b][[a]b]ab[a]"
   check_steps(first, first.size + spare, steps)
 }
+
+// Returns the fate that this seed picks for each token. A twin growth finds that out, with
+// alternatives that cut in the same places, and write their own number.
+fn picked_fates(text: Str, choices: [Fate], seed: Int) -> List<Fate> {
+  var twin = start(text, seed: seed), fates = List.filled(text.size, Fate.keep)
+  twin.step(_ => :one_of(choices.map(fate => {
+    number = parse("{Int(fate)}")
+    (1.0, if fate.cuts { :cut_after(number) } else { :replace(number) })
+  })))
+
+  for site in twin.latest().sites() {
+    parent = site.parent() else panic("the twin has grown")
+    fates[parent.index] = Fate.all[site.symbol.to_digit(10) else panic("the twin writes digits")]
+  }
+
+  fates
+}
+
+// The proofs say neither which alternatives are picked, nor anything about rules that count.
+test "alternatives agree with the model, and fit exactly if their picks do" (
+  others: List<Fate>,
+  seed: Int,
+) {
+  first = "a[b[a]b][[a]b]ab[a]"
+  choices = others + [Fate.nest]
+  var parents = List<Int>(), asked = 0
+  next = written(rewritten(tree(first), picked_fates(first, choices, seed)), edit parents)
+  answer = Rewrite<Char>.one_of(choices.map(fate => (1.0, rewrite_for(fate))))
+
+  var exact = start(first, max(first.size, next.size), seed)
+  exact.step(_ => {
+    asked += 1
+    answer
+  })
+
+  expect spell(exact.latest()) == next and 1 <= asked <= first.count("a") + first.count("b")
+  expect exact.latest().sites().map(site => site.parent()?.index else -1) == parents
+  if next.size > first.size {
+    var short = start(first, next.size - 1, seed)
+    expect short.step(_ => answer) fails TooLarge { .. }
+  }
+}
