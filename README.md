@@ -57,7 +57,7 @@ demo/ is a larger example, which draws a cherry tree whose limbs thicken by a si
 | `:cut_after(sequence)` | The same, and the sequence is left as a stump. |
 | `:one_of([(weight, answer), …])` | One answer is picked, in proportion to its weight. The same seed and rules give the same picks. |
 
-A branch with no symbols left loses its brackets. A step fails, and changes nothing, if the generation would have more than `size_limit` symbols and brackets (`TooLarge`), if weights are negative, NaN or have no finite total above 0 (`BadWeights`), or if your rules fail.
+A branch with no symbols left loses its brackets. A step fails, and changes nothing, if the generation would have more than `size_limit` symbols and brackets (`TooLarge`), if weights are negative, NaN or have no finite total above 0 (`BadWeights`), or if your rules fail. Their failure reaches you as it is, so if a rule runs a growth of its own, catch that one's `TooLarge` and `BadWeights` in the rule, or they'll look like the step's.
 
 **Look around** from a `Site`, which is a symbol in its place. In `A [ B C ] [ D ] E`:
 
@@ -89,6 +89,7 @@ Where the proofs stop:
 
 - The package is generic, so they're checked for symbols of Int, under rules that may give any answer (proved.stet and harms.stet). The claims on the package's own functions are also checked for the demo's symbols, as far as it uses them.
 - What's said of your rules' answers, or of which symbols you want, only covers functions that change nothing and use no port.
+- What's said of `TooLarge` and `BadWeights` is about the step's own refusals, and not those that your rules fail with.
 - They don't say which alternative is picked. So where there are alternatives, `TooLarge` is only proved to mean that some of the possible picks wouldn't fit.
 - Any call can still run out of memory.
 - They assume what std and `random` claim.

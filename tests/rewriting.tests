@@ -103,3 +103,14 @@ test "a rule's own failure reaches the caller, and changes nothing" {
 
   expect growth.latest().number == 0 and spell(growth.latest()) == "AB"
 }
+
+test "a refusal of a growth inside a rule reaches the caller, with that growth's limit" {
+  var growth = start("AB", size_limit: 1000)
+  expect growth.step(site => {
+    var organ = start("{site.symbol}", size_limit: 1)
+    organ.step(algae)
+    :replace(organ.latest().sequence())
+  }) fails TooLarge { size_limit: 1 }
+
+  expect growth.latest().number == 0 and spell(growth.latest()) == "AB"
+}
