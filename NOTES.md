@@ -4,6 +4,7 @@
 - SPEC.md doesn't say what the size limit counts. Here it counts the symbols and brackets of one generation, after pruning, since both take memory. It doesn't limit the number of generations that are kept.
 - SPEC.md doesn't say when a cut takes effect. Here it's in the step whose rule makes it, so no generation ever shows a branch that has been cut. (The cut symbol of the textbooks lingers for one generation.)
 - SPEC.md uses "parent" both for the neighbor toward the root and for the symbol of the generation before. The package keeps `parent` for the second, and calls the first `toward_root`.
+- SPEC.md doesn't say how long a step may take, and the size limit doesn't bound it closely. If every symbol looks past a long run of unwanted ones with a `_where` call, the time grows with the square of that run: 40,000 buds along one axis of turns take over a second. The alternative is to name the symbols to look past once for a whole growth, so that the links can skip them.
 
 ## Rules that must always hold
 1. My brackets are balanced in every generation.
