@@ -92,6 +92,7 @@ fn choose<S: Owned + Copy>(answer: Rewrite<S>, site: Site<S>, edit rng: Rng) -> 
 
   var chosen: read Rewrite<S> = answer
   while chosen is :one_of(alternatives) {
+    // Whatever the chosen answer may write, or be refused for, the whole answer may too.
     invariant every fate: Fate<S> {
       if allows(chosen, site.symbol, fate) { allows(answer, site.symbol, fate) }
     }
