@@ -98,6 +98,7 @@ Where the proofs stop:
 
 - That alternatives are picked in proportion to their weights, by samples of up to 20 alternatives, that scaling the weights changes no pick, down to the smallest float, and that any place in a list of 70,000 can be picked.
 - That only the alternatives that are picked count toward the limit.
+- That picking an alternative whose own list is bad refuses the step, and doesn't pick another.
 - That a seed repeats, that each of its bits matters, and that the luck doesn't repeat in 300 generations. One seed's picks are recorded, and picking only uses the parts of `random` that it promises to keep the same from one release of Stet to the next.
 - That the rules are asked once about each symbol, in order, and not about what's cut off. That a rule's own failure reaches you, and that rules which keep a count work too.
 - How sequences and failures print, and the numbers in `Unbalanced` and `TooLarge`.
