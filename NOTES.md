@@ -1,10 +1,7 @@
 # Notes
 
 ## Open questions
-- SPEC.md doesn't say what the size limit counts. Here it counts the symbols and brackets of one generation, after pruning, since both take memory. It doesn't limit the number of generations that are kept.
-- SPEC.md doesn't say when a cut takes effect. Here it's in the step whose rule makes it, so no generation ever shows a branch that has been cut. (The cut symbol of the textbooks lingers for one generation.)
-- SPEC.md uses "parent" both for the neighbor toward the root and for the symbol of the generation before. The package keeps `parent` for the second, and calls the first `toward_root`.
-- SPEC.md doesn't say how long a step may take, and the size limit doesn't bound it closely. If every symbol looks past a long run of unwanted ones with a `_where` call, the time grows with the square of that run: 40,000 buds along one axis of turns take over a second. The alternative is to name the symbols to look past once for a whole growth, so that the links can skip them.
+- Should the bounds of a whole number change which number is drawn? The ticket names only symbols, labels, kinds and seeds as making numbers unrelated. So here one symbol's whole numbers under one label lie equally far along their ranges, and a bound that moves a little in a trial moves the number only a little. Two unrelated whole numbers need two labels.
 
 ## Rules that must always hold
 1. My brackets are balanced in every generation.
@@ -14,8 +11,23 @@
 5. A cut removes the rest of its own branch, and nothing else.
 6. Every symbol after the start leads back to the one that it came from.
 7. Alternatives are picked in proportion to my weights, and the same seed grows the same thing.
+8. What I do to one limb never changes the luck of another.
+9. A trial given the same rules grows exactly what the original grew, and stepping either never changes the other.
+10. A symbol's descendants in a later generation are exactly those that have it as an ancestor.
 
 ## Other rules
+- The size limit counts the symbols and brackets of one generation, after pruning. It doesn't limit the number of generations that are kept.
+- A cut acts in the step whose rule makes it, so no generation ever shows a branch that has been cut.
+- "Parent" means ancestry: the symbol of the generation before. The neighbor toward the root is `toward_root`.
+- Looking past symbols with a `_where` call costs time for each. If every symbol looks past a long run, a step's time grows with the square of that run.
+- A rule's own failure reaches me unwrapped.
 - A step drops the brackets of every branch that has no symbols, whether it was cut, erased or written that way by a rule. The starting sequence is kept as it's given.
 - The rules aren't asked about symbols that a cut has removed, though other rules still see them as context in that step.
 - Weights needn't add up to 1, and an alternative of weight 0 is never picked. A step is refused if a list that it has to pick from has a negative or NaN weight, or a total that's 0 or infinite. `BadWeights` then has the symbol's index and the whole of that list.
+- A symbol's luck depends only on the seed and its line of descent. That line is its first ancestor's place among the symbols of the start, and then, for each step, its place among the symbols that the parent's answer wrote. Brackets aren't counted, a kept symbol is in first place, and a stump counts like any replacement. Values, positions in the generation and the size limit play no part.
+- Alternatives are picked by the symbol's luck, and each level of nesting is picked independently.
+- Any symbol of any generation gives, under any whole-number label, a fraction (at least 0 and under 1), a whole number (between two bounds, both included, or none if the lowest is above the highest) and a number from the bell curve (mean 0, standard deviation 1, always finite). The first two are evenly spread.
+- The same question always gets the same number, whoever asks and whenever, and asking changes nothing. Different symbols, labels, kinds and seeds give unrelated numbers, and none is related to any pick.
+- A trial is a separate growth as it stood at a generation: the generations up to that one, with their numbers, ancestry and luck, and the same seed and size limit. There's none for a generation that hasn't been grown. A trial can have trials of its own.
+- A symbol's descendants come in order. In its own generation, that's itself, and if its line has died out, the list is empty. For an earlier generation, or one that hasn't been grown, there's none.
+- Picks and numbers don't get slower as a growth gets older, and finding one symbol's descendants doesn't search a whole generation. Luck adds at most 8 bytes to the history for each symbol or bracket, and at most 50% to the time of a step.
