@@ -2,6 +2,7 @@
 
 import ./branching { Branching }
 import ./generation { Stage }
+import ./luck { Luck, inherit }
 import ./sequence { Sequence, Token, depth, depth_change }
 import ./steps { Entry, overflow_is_final, overflows, pruned, spells_out, stamped }
 
@@ -94,11 +95,13 @@ pub fn Draft.add_all(edit self, replacement: Sequence<S>, parent: Size) fails To
   }
 }
 
-pub fn Draft.finish(take self) -> Stage<S> {
+// `before` has the lucks of the generation that the parents are in.
+pub fn Draft.finish(take self, before: [Luck]) -> Stage<S> {
   proved require @open_count() == 0
   claim result.branching.tokens().size <= old @size_limit
   claim spells_out(pruned(old @added), result.branching.tokens(), result.parents)
 
+  lucks = inherit(@tokens, @parents, before)
   sequence = Sequence.from_balanced(take @tokens)
-  Stage { branching: Branching(sequence), parents: take @parents }
+  Stage { branching: Branching(sequence), parents: take @parents, lucks }
 }

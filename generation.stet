@@ -1,6 +1,7 @@
 // One generation of a growth, and the symbols in it.
 
 import ./branching { Branching }
+import ./luck { Luck }
 import ./paths { is_next_above, is_next_ahead, is_next_below }
 import ./sequence { Sequence, Token }
 
@@ -10,6 +11,7 @@ pub data Stage<S: Owned + Copy> {
 
   // For each token, the index of the one that it came from in the stage before. The start has none.
   parents: List<Size>,
+  lucks: List<Luck>,  // There's one for each token.
 }
 
 // Whether each token has a parent, and that of each symbol is one of the symbols in `before`.
@@ -50,6 +52,8 @@ internal fn Generation.new(history: [Stage<S>], number: Size) -> Generation<S> {
 
 fn Generation.branching(self) -> read Branching<S> { @history[@number].branching }
 
+internal fn Generation.lucks(self) -> [Luck] { @history[@number].lucks }
+
 pub fn Generation.sequence(self) -> read Sequence<S> { @branching().sequence }
 
 // Returns the symbols and brackets, from the root toward the tips.
@@ -88,6 +92,8 @@ pub fn Generation.sites(self) -> List<Site<S>> {
 Generation<S: Owned + Copy + Shown> is Shown {
   fn text(self) -> Text { "{@sequence()}" }
 }
+
+internal fn Site.luck(self) -> Luck { @generation.lucks()[@index] }
 
 // Returns the symbol of the generation before that this one came from, by being kept or written in
 // its place. A symbol of the start has none.

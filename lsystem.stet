@@ -2,10 +2,10 @@
 
 pub module
 
-import random
 import ./branching { Branching }
 import ./draft
 import ./generation { Stage, is_lineage }
+import ./luck { Luck, inherit }
 import ./rewriting
 import ./sequence
 import ./steps { cannot_fit, is_successor, is_rightly_refused }
@@ -30,7 +30,7 @@ pub type Growth<S: Owned + Copy> {
   claim is_lineage(@history)
 
 // No generation, including the start, may have more than `size_limit` symbols and brackets. The
-// seed decides which alternatives are picked.
+// seed and a symbol's line of descent decide its luck, by which alternatives are picked.
 pub fn Growth.new(take start: Sequence<S>, size_limit: Size, seed: Int = 0) -> Growth<S>
     fails TooLarge {
   claim fails == (old start.tokens.size > size_limit)
@@ -40,7 +40,10 @@ pub fn Growth.new(take start: Sequence<S>, size_limit: Size, seed: Int = 0) -> G
   }
 
   if start.tokens.size > size_limit { fail TooLarge { size_limit } }
-  Growth { history: [Stage { branching: Branching(start), parents: [] }], size_limit, seed }
+
+  // The start is like one answer, to a parent whose luck is the seed's.
+  lucks = inherit(start.tokens, List<Size>.filled(start.tokens.size, 0), [Luck.of_seed(seed)])
+  Growth { history: [Stage { branching: Branching(start), parents: [], lucks }], size_limit, seed }
 }
 
 pub fn Growth.latest(self) -> Generation<S> {
@@ -81,8 +84,6 @@ pub fn Growth.step<S: Owned + Copy, E>(edit self, rules: fn(Site<S>) -> Rewrite<
   claim if fails TooLarge(_) { cannot_fit(@latest(), rules, @size_limit) }
   claim if fails BadWeights(bad) { is_rightly_refused(@latest(), rules, bad) }
 
-  // Each generation has its own random numbers, so a step that's refused doesn't use any up.
-  var rng = random.stream(@seed, @history.size)
-  next = rewriting.successor(@latest(), @size_limit, edit rng, rules)
+  next = rewriting.successor(@latest(), @size_limit, rules)
   @history.push(next)
 }

@@ -33,7 +33,6 @@ BadWeights is Shown {
 pub fn successor<S: Owned + Copy, E>(
   current: Generation<S>,
   size_limit: Size,
-  edit rng: Rng,
   rules: fn(Site<S>) -> Rewrite<S> fails E,
 ) -> Stage<S> {
   claim if succeeds { result.branching.tokens().size <= size_limit }
@@ -60,7 +59,7 @@ pub fn successor<S: Owned + Copy, E>(
 
     if current.site(index) is some(site) {
       answer = rules(site)
-      chosen = choose(answer, site, edit rng)
+      chosen = choose(answer, site)
       spec fate = Fate { ..fate_of(chosen, site.symbol), answer }
       proof one_more_fate(tokens, fates, fate)
       spec fates = fates + [fate]
@@ -76,11 +75,11 @@ pub fn successor<S: Owned + Copy, E>(
     }
   }
 
-  next.finish()
+  next.finish(current.lucks())
 }
 
-// Returns the answer that's left once any alternatives have been picked from.
-fn choose<S: Owned + Copy>(answer: Rewrite<S>, site: Site<S>, edit rng: Rng) -> read Rewrite<S> {
+// Returns the answer that's left once any alternatives have been picked from, by the symbol's luck.
+fn choose<S: Owned + Copy>(answer: Rewrite<S>, site: Site<S>) -> read Rewrite<S> {
   from answer
   claim if succeeds { result is not :one_of(_) }
   claim every fate: Fate<S> {
@@ -90,7 +89,7 @@ fn choose<S: Owned + Copy>(answer: Rewrite<S>, site: Site<S>, edit rng: Rng) -> 
   claim if fails bad { bad.index == site.index and may_reach(answer, bad.weights) }
   claim if fails bad { not are_good_weights(bad.weights) }
 
-  var chosen: read Rewrite<S> = answer
+  var chosen: read Rewrite<S> = answer, rng = site.luck().picks()
   while chosen is :one_of(alternatives) {
     // Whatever the chosen answer may write, or be refused for, the whole answer may too.
     invariant every fate: Fate<S> {

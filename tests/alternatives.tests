@@ -97,6 +97,19 @@ test "an alternative can have alternatives of its own" {
   expect is_about(text.count("b"), 4000)
 }
 
+test "each level of nesting is picked independently" {
+  var nested = Rewrite<Int>.replace(Sequence<Int>([6])), growth = zeros(20_000)
+  for level in reverse 0..6 {
+    nested = :one_of([(1.0, :replace(Sequence<Int>([level]))), (1.0, nested)])
+  }
+
+  growth.step(_ => nested)
+  for level in 0..6 {
+    stopped = growth.latest().sites().count(site => site.symbol == level)
+    expect is_share(stopped, 20_000, 0.5.powi(level + 1))
+  }
+}
+
 test "alternatives may nest deeply" {
   var nested = numbered([0.0, 1.0]), growth = zeros(1)
   for _ in 0..200 { nested = :one_of([(0.0, :cut), (1.0, nested)]) }
@@ -150,7 +163,7 @@ test "the luck never repeats in a long growth, or in one with a nearby seed" {
 test "a seed grows what it grew in earlier versions" {
   var growth = start("X".repeat(24), seed: 2027)
   expect grow(edit growth, 2, _ => :one_of([(1.0, :keep), (3.0, weighted([1.0, 2.0, 3.0, 4.0]))]))
-    == ["XabcdXdXcbbdXbccXXdadXcb", "XcdcdXcddbdbcdcbdXdacddb"]
+    == ["bcddddbXddXbccdXXXdccccX", "bcdcbcacdbXbbcdaddccdddX"]
 }
 
 test "only the alternatives that are picked count toward the limit" {
@@ -169,6 +182,19 @@ test "a refused step doesn't change what's picked later" {
   var growth = start("X".repeat(64), size_limit: 64, seed: 7)
   expect growth.step(_ => :one_of([(1.0, :replace(parse("XX")))])) fails TooLarge { .. }
   expect grow(edit growth, 2, toss) == tosses(7)
+}
+
+test "what becomes of one limb doesn't change the picks of another" {
+  limb = "X".repeat(64)
+  var growth = start("a[{limb}]{limb}"), pruned = start("a[{limb}]{limb}")
+  growth.step(_ => :keep)
+
+  cuts: List<Rewrite<Char>> = [:cut, :cut_after(parse("s[t]")), :replace(parse(""))]
+  cut = cuts[each(0..cuts.size)]
+  pruned.step(site => if site.index == 2 { cut } else { :keep })
+
+  expect grow(edit pruned, 3, toss).map(text => copy text.last_bytes(64))
+    == grow(edit growth, 3, toss).map(text => copy text.last_bytes(64))
 }
 
 test "weights that can't be picked from are refused, and nothing changes" {
