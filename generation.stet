@@ -95,6 +95,21 @@ Generation<S: Owned + Copy + Shown> is Shown {
 
 internal fn Site.luck(self) -> Luck { @generation.lucks()[@index] }
 
+// The next three give random numbers, which depend only on this symbol's luck and on what's asked.
+// Different symbols, labels, kinds and seeds give unrelated ones, and none is related to a pick.
+
+// Returns a number that's at least 0 and under 1, evenly spread.
+pub fn Site.fraction(self, label: Int) -> F64 { @luck().fraction(label) }
+
+// Returns a number from `lowest` to `highest`, both included and evenly spread, or none if the
+// lowest is above the highest.
+pub fn Site.whole_number(self, label: Int, lowest: Int, highest: Int) -> Int? {
+  @luck().whole_number(label, lowest, highest)
+}
+
+// Returns a finite number from the bell curve of mean 0 and standard deviation 1.
+pub fn Site.bell_curve(self, label: Int) -> F64 { @luck().bell_curve(label) }
+
 // Returns the symbol of the generation before that this one came from, by being kept or written in
 // its place. A symbol of the start has none.
 pub fn Site.parent(self) -> Site<S>? {

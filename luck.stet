@@ -1,7 +1,8 @@
-// Each symbol's own source of picks.
+// Each symbol's own source of picks and random numbers.
 //
 // Users keep the seeds that they like, and any change to this arithmetic gives those other plants.
 
+import math { tau }
 import random { Rng }
 import splitmix
 import ./sequence { Token }
@@ -12,8 +13,11 @@ pub type Luck { bits: u64 }
 
 // A luck starts a SplitMix stream. Its children's lucks are at positions 1 and up, and each of its
 // own uses has a position below 0, so none of them tells of another.
-table Use | position: Int {
-  picks   | -1
+table Use      | position: Int {
+  picks        | -1
+  fraction     | -2
+  whole_number | -3
+  bell_curve   | -4
 }
 
 fn stream_at(start: u64, position: Int) -> u64 {
@@ -28,6 +32,48 @@ pub fn Luck.child(self, place: Size) -> Luck { Luck { bits: stream_at(@bits, pla
 
 // Returns the draws that pick among alternatives, one for each level of nesting.
 pub fn Luck.picks(self) -> Rng { random.new(stream_at(@bits, Use.picks.position)) }
+
+// `random.stream` won't do, since it may repeat for labels that are 2^62 apart.
+fn Luck.draws(self, use: Use, label: Int) -> Rng {
+  random.new(stream_at(stream_at(@bits, use.position), label))
+}
+
+pub fn Luck.fraction(self, label: Int) -> F64 {
+  var rng = @draws(:fraction, label)
+  rng.float()
+}
+
+// `Rng.between` won't do, since it refuses the widest ranges.
+pub fn Luck.whole_number(self, label: Int, lowest: Int, highest: Int) -> Int? {
+  if lowest > highest { return none }
+
+  var rng = @draws(:whole_number, label)
+  high = rng.next()
+
+  // Only the range of all the Ints has too many to count in 64 bits.
+  count = u64.of(i128(highest) - lowest + 1) else return Int(i128(lowest) + high)
+  Int(i128(lowest) + share_of(count, high, low: rng.next()))
+}
+
+// Multiplies `count` by a fraction of 128 bits, and rounds down. With only 64, some numbers of a
+// wide range would come twice as often as others.
+fn share_of(count: u64, high: u64, low: u64) -> u64 {
+  carries = (high *% count).checked_add(low.mul_high(count)) is none
+  high.mul_high(count) + if carries { 1 } else { 0 }
+}
+
+// `Rng.normal` won't do, since it promises neither a finite number nor the same one in every
+// release.
+pub fn Luck.bell_curve(self, label: Int) -> F64 {
+  var rng = @draws(:bell_curve, label)
+  box_muller(rng.float(), rng.float())
+}
+
+// Turns two fractions into a number from the bell curve. The first is under 1, so the logarithm is
+// finite.
+fn box_muller(first: F64, second: F64) -> F64 {
+  (-2.0 * (1.0 - first).ln()).sqrt() * (tau * second).cos()
+}
 
 // Returns a luck for each token, given its parent's index in `before`. The tokens of one parent
 // stand together. A bracket's luck is never used, and it takes up no place.

@@ -26,6 +26,11 @@ pub fn replacing(site: Site<Char>, letter: Char, replacement: Str) -> Rewrite<Ch
   if site.symbol == letter { :replace(parse(replacement)) } else { :keep }
 }
 
+// Returns a symbol's number of each kind.
+pub fn numbers(site: Site<Char>, label: Int = 0) -> (F64, Int?, F64) {
+  (site.fraction(label), site.whole_number(label, 0, Int.max_value()), site.bell_curve(label))
+}
+
 // Takes some steps, and returns the text of each new generation.
 pub fn grow(
   edit growth: Growth<Char>,

@@ -1,0 +1,202 @@
+import lsystem { Growth, Rewrite, Site, TooLarge }
+import ./letters { grow, numbers, parse, replacing, start }
+
+// Returns the numbers of the symbols that A and B become in one step.
+fn numbers_after(a: Rewrite<Char>, b: Rewrite<Char>) -> List<(F64, Int?, F64)> {
+  var growth = start("AB", seed: 5)
+  _ = grow(edit growth, 1, site => if site.symbol == 'A' { a } else { b })
+  growth.latest().sites().map(site => numbers(site))
+}
+
+test "a symbol's numbers follow its place in its parent's answer, and nothing else" {
+  [c, d, e, b] = numbers_after(:replace(parse("C[D]E")), :keep) else panic("there are four")
+  expect numbers_after(:replace(parse("[]XYZ")), :keep) == [c, d, e, b]
+  expect numbers_after(:replace(parse("")), :keep) == [b]
+  expect numbers_after(:cut_after(parse("s[t]")), :keep) == [c, d]
+
+  [q, r] = numbers_after(:replace(parse("")), :replace(parse("QR"))) else panic("there are two")
+  expect q == b and [b, c, d, e].all(other => r.0 != other.0 and r.1 != other.1 and r.2 != other.2)
+}
+
+test "the brackets of the start aren't counted" {
+  plain = start("abc")
+  branched = start(each("[]x[y[z]]", "[[x]y]z"))
+  expect branched.latest().sites().map(site => numbers(site))
+    == plain.latest().sites().map(site => numbers(site))
+}
+
+test "a rule, a neighbor's rule and later code all get the same numbers" (label: Int, seed: Int) {
+  var growth = start("a[b]", seed: seed), noted = List<(F64, Int?, F64)>()
+  growth.step(site => {
+    noted.push(numbers(site, label))
+    if site.toward_root() is some(below) { noted.push(numbers(below, label)) }
+    :keep
+  })
+
+  growth.step(_ => :cut)
+  [a, b] = (try growth.generation(0)).sites() else panic("the start has two symbols")
+  expect noted == [numbers(a, label), numbers(b, label), numbers(a, label)]
+}
+
+test "a kept symbol has fresh luck in each generation" {
+  var growth = start("X", seed: each(0, 1)), noted = List<F64>()
+  for _ in 0..2000 {
+    growth.step(site => {
+      noted.push(site.fraction(7))
+      :keep
+    })
+  }
+
+  expect Set.of(noted.map(fraction => fraction.bits())).size == 2000
+  for number, fraction in noted {
+    expect growth.generation(number)?.site(0)?.fraction(7) == fraction
+  }
+}
+
+fn toss(_site: Site<Char>) -> Rewrite<Char> {
+  :one_of([(1.0, :replace(parse("A"))), (1.0, :replace(parse("B")))])
+}
+
+test "neither the limit, a refused step nor asking for numbers changes what grows" {
+  seed = each(0..5)
+  var tight = start("AB", 3, seed)
+  var roomy = start("AB", 1000, seed)
+  var asking = start("AB", 1000, seed)
+  expect tight.step(site => :replace(parse("{site.symbol}".repeat(2)))) fails TooLarge { .. }
+
+  texts = grow(edit tight, 20, toss)
+  expect grow(edit roomy, 20, toss) == texts
+  expect texts == grow(edit asking, 20, site => {
+    _ = numbers(site)
+    toss(site)
+  })
+}
+
+// Users keep the seeds that they like. These were recorded, so if this fails, a change here or in
+// Stet has given every such seed other numbers. A logarithm's last digit may change.
+test "a seed gives the numbers that it gave in earlier versions" {
+  var growth = start("aX", seed: 2027)
+  growth.step(site => replacing(site, 'X', "b[c]"))
+  site = try growth.latest().site(3)
+  expect (site.fraction(-3), site.whole_number(-3, 1, 1_000_000), site.bell_curve(-3).to_fixed(12))
+    == (0.24503779124620806, 527, "0.201859810810")
+}
+
+const crowd_size = 100_000
+
+fn crowd(seed: Int = 0) -> Growth<Char> { start("X".repeat(crowd_size), crowd_size, seed) }
+
+fn mean(values: [F64]) -> F64 { values.sum() / F64(values.size) }
+
+test "fractions are evenly spread" {
+  growth = crowd()
+  fractions = growth.latest().sites().map(site => site.fraction(0))
+  expect 0.49 < mean(fractions) < 0.51 and fractions.all(fraction => 0.0 <= fraction < 1.0)
+  for tenth in 0..10 {
+    expect 9600 <= fractions.count(fraction => (fraction * 10.0).floor() == F64(tenth)) <= 10_400
+  }
+}
+
+test "whole numbers are evenly spread, and include both bounds" {
+  growth = crowd()
+  lowest = each(1, -3, Int.min_value(), Int.max_value() - 5)
+  rolls = growth.latest().sites().map(site => site.whole_number(0, lowest, lowest + 5))
+  for above in 0..6 {
+    expect 15_900 <= rolls.count(roll => roll == lowest + above) <= 17_400
+  }
+}
+
+test "a range may have one number, or none" (label: Int) {
+  growth = start("X")
+  site = try growth.latest().site(0)
+  for only in [5, Int.min_value(), Int.max_value()] {
+    expect site.whole_number(label, only, only) == only
+  }
+
+  expect site.whole_number(label, 6, 5) is none
+  expect site.whole_number(label, Int.max_value(), Int.min_value()) is none
+}
+
+test "the widest ranges are evenly spread too" {
+  growth = crowd()
+  sites = growth.latest().sites()
+  all = sites.filter_map(site => site.whole_number(0, Int.min_value(), Int.max_value()))
+  expect 49_000 <= all.count(number => number < 0) <= 51_000
+  expect 49_000 <= all.count(number => number % 2 == 0) <= 51_000
+
+  // In this range, a remainder of 64 bits would favor the lowest third, and a product every third
+  // number.
+  most = sites.filter_map(site => site.whole_number(0, -(1 << 62), Int.max_value()))
+  expect 32_700 <= most.count(number => number < 0) <= 34_000
+  for rest in 0..3 {
+    expect 32_700 <= most.count(number => number.floor_mod(3) == rest) <= 34_000
+  }
+}
+
+test "the bell curve has its mean, its spread and its tails" {
+  growth = crowd()
+  values = growth.latest().sites().map(site => site.bell_curve(0))
+  expect 67_000 <= values.count(value => -1.0 < value < 1.0) <= 69_500
+  expect mean(values).abs() < 0.013 and 0.98 < mean(values.map(value => value * value)) < 1.02
+  expect 90 <= values.count(value => value > 3.0) <= 180
+  expect 90 <= values.count(value => value < -3.0) <= 180
+}
+
+test "the fractions of those that picked the first alternative are still even" {
+  var growth = crowd()
+  growth.step(toss)
+  picked = growth.latest().sites().filter(site => site.symbol == 'A')
+  expect 0.49 < mean(picked.filter_map(site => site.parent()?.fraction(0))) < 0.51
+  expect 0.49 < mean(picked.map(site => site.fraction(0))) < 0.51
+}
+
+// Each of these is like the toss of a coin. The bell curve's sign and size come from different
+// draws, and half of its numbers are within 0.6745 of 0.
+fn coins(site: Site<Char>, label: Int) -> List<Bool> {
+  bell = site.bell_curve(label)
+  [site.fraction(label) < 0.5, site.whole_number(label, 0, 1) == 0, bell < 0.0, bell.abs() < 0.6745]
+}
+
+// Returns coins from a symbol, its two children, the next symbol, and two picks that are nested.
+fn family_coins(seed: Int, count: Size) -> List<List<Bool>> {
+  var growth = start("X".repeat(count + 1), 2 * count + 2, seed)
+  _ = grow(edit growth, 1, _ => :one_of([
+    (1.0, :one_of([(1.0, :replace(parse("AA"))), (1.0, :replace(parse("AB")))])),
+    (1.0, :one_of([(1.0, :replace(parse("BA"))), (1.0, :replace(parse("BB")))])),
+  ]))
+
+  children = growth.latest().sites()
+  parents = children.filter_map(child => child.parent())
+  List.filled_by(count, at => {
+    pair = children[2 * at..2 * at + 2]
+    [-1, 0, 1, 1 << 62, Int.min_value()].flat_map(label => coins(parents[2 * at], label))
+      + coins(parents[2 * at + 2], 0)
+      + pair.flat_map(child => coins(child, 0))
+      + pair.map(child => child.symbol == 'A')
+  })
+}
+
+// Two fair coins agree 2,000 times in 4,000, with a standard deviation of 32. There are over 2,000
+// pairs, so this allows five of those.
+test "symbols, labels, kinds, seeds and picks are all unrelated" {
+  var both = family_coins(seed: 0, count: 4000)
+  for at, row in family_coins(seed: 1, count: 4000) { both[at].extend(row) }
+
+  for first in 0..both[0].size {
+    for second in 0..first {
+      expect 1840 <= both.count(row => row[first] == row[second]) <= 2160
+    }
+  }
+}
+
+test "every bit of a label matters" {
+  growth = start("X")
+  site = try growth.latest().site(0)
+  var labels: List<Int> = [0, Int.min_value()]
+  for bit in 0..63 { labels.push(1 << bit) }
+
+  all = labels.map(label => numbers(site, label))
+  expect Set.of(all.map(three => three.0.bits())).size == labels.size
+  expect Set.of(all.map(three => three.1)).size == labels.size
+  expect Set.of(all.map(three => three.2.bits())).size == labels.size
+}
