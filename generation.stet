@@ -81,8 +81,12 @@ pub fn Generation.sites(self) -> List<Site<S>> {
   claim result.map(site => Int(site.index))
     == range_list(0, @tokens().size).filter(index => @tokens()[index] is :symbol(_))
 
+  @sites_between(0, @tokens().size)
+}
+
+fn Generation.sites_between(self, start: Size, end: Size) -> List<Site<S>> {
   var sites = List<Site<S>>()
-  for index in 0..@tokens().size {
+  for index in start..end {
     if @site(index) is some(site) { sites.push(site) }
   }
 
@@ -148,6 +152,28 @@ pub fn Site.ancestors(self) -> List<Site<S>> {
   }
 
   ancestors
+}
+
+// Returns the symbols of generation `number` that came from this one, in order. In its own
+// generation that's itself, and the list is empty if its line has died out. There's none for an
+// earlier generation, or one that hasn't been grown.
+pub fn Site.descendants(self, number: Int) -> List<Site<S>>? {
+  history = @generation.history
+  if not (@generation.number <= number < history.size) { return none }
+
+  // Tokens are in the order of their parents, so what came from one run of them is another run.
+  var start = @index, end = @index + 1
+  for later in @generation.number + 1..=number {
+    start = first_from(history[later].parents, start)
+    end = first_from(history[later].parents, end)
+  }
+
+  Generation { history, number }.sites_between(start, end)
+}
+
+// Returns the index of the first token that came from `parent` or a later one, by binary search.
+fn first_from(parents: [Size], parent: Int) -> Size {
+  parents.partition_point(other => other < parent)
 }
 
 // Returns the symbol that this one stands on. In `A [ B ] [ C ] D`, that's A for each of B, C and

@@ -1,4 +1,4 @@
-import lsystem { Generation, Rewrite, Site }
+import lsystem { Generation, Growth, Rewrite, Site }
 import ./letters { grow, parse, replacing, start }
 
 // Returns each symbol with the index of its parent, as in "a<0 b<2".
@@ -64,4 +64,45 @@ test "a rule can ask where its symbol came from" {
   growth.step(_ => :replace(parse("x")))
   expect grow(edit growth, 1, site => if site.parent()?.symbol == 'B' { :cut } else { :keep })
     == ["x"]
+}
+
+// Returns the indexes of the descendants of the symbol at `index` in generation `own`.
+fn descendants(growth: Growth<Char>, own: Int, index: Int, number: Int) -> List<Int>? {
+  site = growth.generation(own)?.site(index) else panic("there's a symbol there")
+  (try site.descendants(number)).map(descendant => Int(descendant.index))
+}
+
+test "descendants come in order, and a line that has died out differs from a wrong generation" {
+  var growth = start("A[B]C")
+  expect grow(edit growth, 1, site => :replace(parse(match site.symbol {
+    'A' => "AD"
+    'B' => "E[F]"
+    else => ""
+  }))) == ["AD[E[F]]"]
+
+  expect grow(edit growth, 1, site => {
+    if site.symbol == 'F' { :cut } else { replacing(site, 'D', "GG") }
+  }) == ["AGG[E]"]
+
+  expect descendants(growth, own: 0, index: 0, number: 2) == [0, 1, 2]
+  expect descendants(growth, own: 0, index: 2, number: 0) == [2]
+  expect descendants(growth, own: 0, index: 2, number: 1) == [3, 5]
+  expect descendants(growth, own: 0, index: 2, number: 2) == [4]
+  for number in [3, -1, Int.max_value(), Int.min_value()] {
+    expect descendants(growth, own: 0, index: 2, number: number) is none
+  }
+
+  expect descendants(growth, own: 0, index: 4, number: 1) == []
+  expect descendants(growth, own: 0, index: 4, number: 2) == []
+  expect descendants(growth, own: 1, index: 3, number: 0) is none
+}
+
+test "a rule can ask for descendants up to its own generation, and not in the one being grown" {
+  var growth = start("AB")
+  growth.step(site => replacing(site, 'A', "a[b]c"))
+  expect grow(edit growth, 1, site => {
+    expect site.descendants(2) is none
+    family = site.parent()?.descendants(1) else panic("generation 1 has been grown")
+    :replace(parse("{family.size}"))
+  }) == ["3[3]31"]
 }

@@ -1,7 +1,7 @@
 // Compares the package with a slow model, which works on real trees and calls none of its code.
 
-import lsystem { Rewrite, Site, TooLarge }
-import ./letters { parse, spell, start }
+import lsystem { Growth, Rewrite, Site, TooLarge }
+import ./letters { grow, numbers, parse, spell, start }
 
 // A symbol knows its index in the text.
 type Node = symbol(Int, Char) | branch(List<Node>)
@@ -185,6 +185,97 @@ test "a step agrees with the model on every small tree, with every pair of fates
 test "many steps agree with the model" (spare: u8, steps: List<List<Fate>>) {
   first = "a[b[a]b][[a]b]ab[a]"
   check_steps(first, first.size + spare, steps)
+}
+
+// A symbol's line of descent: its first ancestor's place among the symbols of the start, and then
+// the place in each parent's answer.
+type Line = List<Int>
+
+// Returns the lines of the symbols that have these parents, given the index and line of each
+// parent.
+fn next_lines(parents: [Int], before: Map<Int, Line>) -> List<Line> {
+  List.filled_by(parents.size, at => {
+    line = before.get(parents[at]) else panic("a parent is a symbol")
+    line + [parents[..at].count(parent => parent == parents[at])]
+  })
+}
+
+fn by_index(text: Str, lines: [Line]) -> Map<Int, Line> {
+  var indexes = List<Int>()
+  _ = written(tree(text), edit indexes)
+  Map.of_pairs(List.filled_by(lines.size, at => (indexes[at], copy lines[at])))
+}
+
+// Takes the steps that fit. Returns the model's line for each symbol of each generation, by index.
+fn grow_lines(edit growth: Growth<Char>, steps: [List<Fate>]) -> List<Map<Int, Line>> {
+  var text = spell(growth.latest())
+  count = text.count("a") + text.count("b")
+  var lines: List<Map<Int, Line>> = [by_index(text, List<Line>.filled_by(count, place => [place]))]
+  for fates in steps {
+    var parents = List<Int>()
+    next = written(rewritten(tree(text), fates), edit parents)
+    if next.size > growth.size_limit { continue }
+
+    growth.step(site => rewrite_for(fate_at(fates, site.index)))
+    lines.push(by_index(next, next_lines(parents, lines[lines.size - 1])))
+    text = next
+  }
+
+  lines
+}
+
+// A symbol's descendants are those whose lines begin with its own.
+fn check_descendants(first: Str, steps: [List<Fate>]) {
+  var growth = start(first, size_limit: 40)
+  lines = grow_lines(edit growth, steps)
+  for own, symbols in lines {
+    for index, line in symbols {
+      site = growth.generation(own)?.site(index) else panic("the model has a symbol there")
+      for number in own..lines.size {
+        found = site.descendants(number) else panic("that generation has been grown")
+        expect found.all(descendant => descendant.generation.number == number)
+        expect found.map(descendant => Int(descendant.index))
+          == lines[number].filter_map((at, later) => if later[..=own] == line { at } else { none })
+      }
+    }
+  }
+}
+
+test "descendants agree with the model on every small tree, with every pair of fates" {
+  fates: List<Fate> = [each(Fate.all), :keep, each(Fate.all)]
+  for size in 0..=4 {
+    for text in all_texts(size) { check_descendants(text, [fates, fates]) }
+  }
+}
+
+test "descendants agree with the model after many steps" (steps: [List<Fate>; 6]) {
+  check_descendants("a[b[a]b][][[a]b]ab[a]", steps)
+}
+
+// Returns the numbers at the end of a line, in a growth that has no branches and no other family.
+fn numbers_of_line(line: [Int], seed: Int) -> (F64, Int?, F64) {
+  var growth = start("x".repeat(line[0]) + "y", seed: seed)
+  for place in line[1..] {
+    answer = parse("x".repeat(place) + "y")
+    _ = grow(edit growth, 1, site => :replace(if site.symbol == 'y' { answer } else { parse("") }))
+  }
+
+  numbers(growth.latest().sites().last() else panic("the line ends in y"))
+}
+
+test "each line of descent has its own numbers, wherever it grows" (
+  steps: [List<Fate>; 4],
+  seed: Int,
+) {
+  var growth = start("a[b[a]b][][[a]b]ab[a]", 40, seed), seen = Set<u64>()
+  for number, symbols in grow_lines(edit growth, steps) {
+    for index, line in symbols {
+      site = growth.generation(number)?.site(index) else panic("the model has a symbol there")
+      expect numbers(site) == numbers_of_line(line, seed)
+      expect not seen.has(site.fraction(0).bits())
+      seen.add(site.fraction(0).bits())
+    }
+  }
 }
 
 // Returns the fate that this seed picks for each token. A twin growth finds that out, with
