@@ -62,6 +62,14 @@ pub fn Growth.generation(self, number: Int) -> Generation<S>? {
   if 0 <= number < @history.size { Generation.new(@history, number) } else { none }
 }
 
+// Returns a separate growth, as this one stood when generation `number` was its latest, or none if
+// that hasn't been grown. The generations up to that one are copied.
+pub fn Growth.trial(self, number: Int) -> Growth<S>? {
+  if not (0 <= number < @history.size) { return none }
+
+  Growth { history: copy @history[..=number], size_limit: @size_limit, seed: @seed }
+}
+
 // Grows one generation, by asking `rules` what becomes of each symbol of the latest one, in order,
 // apart from those that have been cut off. If the step is refused, or `rules` fails, nothing
 // changes.
