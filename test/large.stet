@@ -64,8 +64,48 @@ fn choose_deep(levels: Int) {
   check("{growth.latest()}" == "stem(7)", "the innermost answer was written")
 }
 
+// Each symbol doubles, and is then asked for its two.
+fn find_descendants(count: Size) {
+  began = Clock.monotonic()
+  var growth = Growth.new(Sequence(List.filled_by(count, at => at)), size_limit: 2 * count)
+  growth.step(site => :replace(Sequence([site.symbol, site.symbol])))
+
+  start = growth.generation(0) else panic("there's always a start")
+  for site in start.sites() {
+    pair = site.descendants(1) else panic("generation 1 has been grown")
+    check(
+      pair.map(child => Int(child.index)) == [2 * site.index, 2 * site.index + 1],
+      "a symbol's descendants are its own two",
+    )
+  }
+
+  check(Clock.monotonic() - began < 10s, "finding all the descendants took under 10 seconds")
+}
+
+fn toss(site: Site<F64>) -> Rewrite<F64> {
+  fraction = site.fraction(0)
+  :one_of([(1.0, :replace(Sequence([fraction]))), (1.0, :replace(Sequence([-fraction])))])
+}
+
+// Each symbol asks for a fraction and picks in every step. A trial then regrows the last ten.
+fn grow_old(count: Size, steps: Int) {
+  began = Clock.monotonic()
+  var growth = Growth.new(Sequence(List.filled(count, 0.0)), size_limit: count)
+  for _ in 0..steps { growth.step(toss) }
+  check(Clock.monotonic() - began < 10s, "the long run took under 10 seconds")
+
+  var trial = growth.trial(steps - 10) else panic("that generation has been grown")
+  for _ in 0..10 { trial.step(toss) }
+  check(trial.latest().tokens() == growth.latest().tokens(), "the trial grew the same")
+
+  line = trial.generation(0)?.site(count / 2)?.descendants(steps) else panic("it has been grown")
+  check(line.map(site => Int(site.index)) == [count / 2], "a symbol has stayed in its place")
+}
+
 fn main() {
   grow_wide(20)
   grow_long(2000)
   choose_deep(1_000_000)
+  find_descendants(1_000_000)
+  grow_old(count: 1000, steps: 5000)
 }
