@@ -1,6 +1,6 @@
 # lsystem
 
-A Stet package for L-systems. It grows bracketed sequences of your own symbols, by replacing every symbol at once, over and over. Rules can test parameters, look along the branches, pick among weighted alternatives and cut. Every generation is kept, and each symbol knows its parent.
+A Stet package for L-systems. It grows bracketed sequences of your own symbols, by replacing every symbol at once, over and over. Rules can test parameters, look along the branches, pick among weighted alternatives and cut. Every generation is kept, and each symbol knows its parent and its descendants. Each has its own luck too, so you can go back, cut a limb, and see what the cut did.
 
 Add it with `stet add PATH/TO/THIS/FOLDER plants/lsystem`, and then:
 
@@ -55,7 +55,7 @@ demo/ is a larger example, which draws a cherry tree whose limbs thicken by a si
 | `:replace(sequence)` | The sequence takes its place. An empty one erases it. |
 | `:cut` | It's removed, with the rest of its branch. |
 | `:cut_after(sequence)` | The same, and the sequence is left as a stump. |
-| `:one_of([(weight, answer), …])` | One answer is picked, in proportion to its weight. The same seed and rules give the same picks. |
+| `:one_of([(weight, answer), …])` | One answer is picked, in proportion to its weight, by the symbol's luck. Alternatives can be nested, and each level is picked independently. |
 
 A branch with no symbols left loses its brackets. A step fails, and changes nothing, if the generation would have more than `size_limit` symbols and brackets (`TooLarge`), if weights are negative, NaN or have no finite total above 0 (`BadWeights`), or if your rules fail. Their failure reaches you as it is, so if a rule runs a growth of its own, catch that one's `TooLarge` and `BadWeights` in the rule, or they'll look like the step's.
 
@@ -69,9 +69,76 @@ A branch with no symbols left loses its brackets. A step fails, and changes noth
 
 Each gives sites, so a rule can look further by calling again. Each also has a form that looks past symbols such as turns, as in `toward_root_where(part => part is not :turn(_))`, and takes time for each symbol that it passes.
 
-**Read the result** from `growth.latest()` or `growth.generation(number)`, where 0 is the start. A generation has `tokens()` to draw or play, `sites()` and `site(index)`. A site's `parent()` is the symbol of the generation before that it came from, and `ancestors()` goes back to the start.
+**Read the result** from `growth.latest()` or `growth.generation(number)`, where 0 is the start. A generation has `tokens()` to draw or play, `sites()` and `site(index)`. A site's `parent()` is the symbol of the generation before that it came from, and `ancestors()` goes back to the start. `descendants(number)` gives the symbols of that generation that came from it, in order, by two binary searches for each generation on the way. In its own generation that's itself, and the list is empty if its line has died out. It's none for an earlier generation, or one that hasn't been grown.
 
-History takes 24 bytes for each symbol or bracket of each generation, besides the tokens themselves. To let it go in a long run, carry on with `Growth.new(growth.latest().sequence(), size_limit, new_seed)`.
+**Ask for random numbers** from any site of any generation, under any Int that you choose as a label:
+
+| Call | Gives |
+|-|-|
+| `fraction(label)` | An F64 that's at least 0 and under 1, evenly spread |
+| `whole_number(label, lowest, highest)` | An Int between the two, both included, evenly spread. It's none if the lowest is above the highest |
+| `bell_curve(label)` | A finite F64 from the bell curve of mean 0 and standard deviation 1 |
+
+The same question always gets the same answer, whether a rule asks or your drawing code does, and asking changes nothing. Different symbols, labels, kinds and seeds give unrelated numbers, and none is related to any pick. Other bounds under the same label don't, so use a label for each purpose.
+
+Numbers and picks come from the symbol's **luck**, which depends only on the seed and its line of descent: its first ancestor's place among the symbols of the start, and then, for each step, its place among the symbols that the parent's answer wrote. Brackets aren't counted. A kept symbol is in first place, so it has fresh luck in each generation. To keep an angle for life, put it in the symbol.
+
+History takes 32 bytes for each symbol or bracket of each generation, besides the tokens themselves and a few hundred bytes for each generation. To let it go in a long run, carry on with `Growth.new(growth.latest().sequence(), size_limit, new_seed)`, which starts new lines of descent.
+
+## Pruning trials
+
+`growth.trial(number)` gives a separate growth as it stood at that generation, or none if that hasn't been grown. It has a copy of the generations up to that one, and the same seed and size limit. Given the same rules it grows just what the original grew, so any difference comes from what you did differently.
+
+```stet
+import plants/lsystem { Growth, Rewrite, Sequence, Site }
+
+type Part = bud | stem(Int)  // A stem has a length.
+
+fn grow(site: Site<Part>) -> Rewrite<Part> {
+  if site.symbol is not :bud { return :keep }
+
+  length = site.whole_number(0, 1, 9) else panic("1 is below 9")
+  shoot = Sequence<Part>([:stem(length)])
+  :one_of([
+    (1.0, :replace(shoot.then([:bud]))),
+    (1.0, :replace(shoot.branch([:bud]).then([:bud]))),
+  ])
+}
+
+// Prints what each bud of the start has become.
+fn report(name: Str, growth: Growth<Part>) {
+  start = growth.generation(0) else panic("there's always a start")
+  for site in start.sites().filter(site => site.symbol is :bud) {
+    limb = site.descendants(growth.latest().number) else panic("the latest has been grown")
+    Console.print("{name}, bud at {site.index}: {limb.map(part => part.symbol)}")
+  }
+}
+
+fn main() {
+  sapling = Sequence<Part>([:stem(5)]).branch([:bud]).then([:bud])
+  var original = Growth.new(sapling, size_limit: 1000, seed: 1)
+  original.step(grow)
+  original.step(_ => :keep)  // It rests in the step in which the trial is pruned.
+  for _ in 0..2 { original.step(grow) }
+
+  // Go back to generation 1, cut the side limb at its base, and regrow.
+  var trial = original.trial(1) else panic("generation 1 has been grown")
+  trial.step(site => if site.index == 2 { :cut } else { :keep })
+  for _ in 0..2 { trial.step(grow) }
+
+  report("original", original)
+  report("trial", trial)
+}
+```
+```text
+original, bud at 2: [stem(2), stem(3), stem(4), bud, bud, stem(7), bud]
+original, bud at 4: [stem(4), stem(5), stem(9), bud, stem(2), stem(6), bud, stem(7), bud, bud]
+trial, bud at 2: []
+trial, bud at 4: [stem(4), stem(5), stem(9), bud, stem(2), stem(6), bud, stem(7), bud, bud]
+```
+
+- **Two trials compare at equal numbers of steps.** Each step gives every symbol fresh luck, even one that keeps it. So if the cut has a step of its own, give the other growth a step that keeps everything, as above. Or else cut in a growing step, with `if site.index == 2 { :cut } else { grow(site) }`.
+- **A cut still reaches other limbs through rules that look at context.** It doesn't change their luck, but a rule that looks toward the root or the tips may see something else, and give another answer.
 
 ## What's proved
 
