@@ -1,7 +1,7 @@
 // The next generation, while a step is writing it.
 
 import ./branching { Branching }
-import ./generation { Stage }
+import ./generation { Stage, are_in_order }
 import ./luck { Luck, inherit }
 import ./sequence { Sequence, Token, depth, depth_change }
 import ./steps { Entry, overflow_is_final, overflows, pruned, spells_out, stamped }
@@ -97,7 +97,8 @@ pub fn Draft.add_all(edit self, replacement: Sequence<S>, parent: Size) fails To
 
 // `before` has the lucks of the generation that the parents are in.
 pub fn Draft.finish(take self, before: [Luck]) -> Stage<S> {
-  proved require @open_count() == 0
+  proved require @open_count() == 0, are_in_order(@parents, before.size)
+  claim result.lucks.size == result.branching.tokens().size
   claim result.branching.tokens().size <= old @size_limit
   claim spells_out(pruned(old @added), result.branching.tokens(), result.parents)
 

@@ -21,12 +21,22 @@ pub spec fn leads_back<S>(tokens: [Token<S>], parents: [Size], before: [Token<S>
   }
 }
 
-// Whether every stage after the start leads back to the one before it.
-pub spec fn is_lineage<S: Owned + Copy>(history: [Stage<S>]) -> Bool {
-  every number in 1..history.size {
-    spec stage = history[number]
-    leads_back(stage.branching.tokens(), stage.parents, history[number - 1].branching.tokens())
+// Whether these parents are in the order of the stage before, which has `count` tokens.
+pub spec fn are_in_order(parents: [Size], count: Int) -> Bool {
+  every index, parent in parents {
+    parent < count and every earlier in 0..index { parents[earlier] <= parent }
   }
+}
+
+// Whether every token has a luck, and every stage after the start leads back to the one before it.
+pub spec fn is_lineage<S: Owned + Copy>(history: [Stage<S>]) -> Bool {
+  (every stage in history { stage.lucks.size == stage.branching.tokens().size })
+    and every number in 1..history.size {
+      spec stage = history[number]
+      spec before = history[number - 1].branching.tokens()
+      leads_back(stage.branching.tokens(), stage.parents, before)
+        and are_in_order(stage.parents, before.size)
+    }
 }
 
 // A generation, borrowed from its Growth.
@@ -85,6 +95,10 @@ pub fn Generation.sites(self) -> List<Site<S>> {
 }
 
 fn Generation.sites_between(self, start: Size, end: Size) -> List<Site<S>> {
+  claim every site in result { identical(site.generation, self) }
+  claim result.map(site => Int(site.index))
+    == range_list(start, end).filter(index => @tokens().get(index) is some(:symbol(_)))
+
   var sites = List<Site<S>>()
   for index in start..end {
     if @site(index) is some(site) { sites.push(site) }

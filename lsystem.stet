@@ -65,6 +65,13 @@ pub fn Growth.generation(self, number: Int) -> Generation<S>? {
 // Returns a separate growth, as this one stood when generation `number` was its latest, or none if
 // that hasn't been grown. The generations up to that one are copied.
 pub fn Growth.trial(self, number: Int) -> Growth<S>? {
+  claim (result is not none) == (0 <= number <= @latest().number)
+  claim if result is some(trial) {
+    identical(trial.history, @history[..=number])
+      and trial.size_limit == @size_limit
+      and trial.seed == @seed
+  }
+
   if not (0 <= number < @history.size) { return none }
 
   Growth { history: copy @history[..=number], size_limit: @size_limit, seed: @seed }

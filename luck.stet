@@ -78,6 +78,9 @@ fn box_muller(first: F64, second: F64) -> F64 {
 // Returns a luck for each token, given its parent's index in `before`. The tokens of one parent
 // stand together. A bracket's luck is never used, and it takes up no place.
 pub fn inherit<S>(tokens: [Token<S>], parents: [Size], before: [Luck]) -> List<Luck> {
+  proved require parents.size == tokens.size, every parent in parents { parent < before.size }
+  claim result.size == tokens.size
+
   var lucks = List<Luck>(), place = 0
   lucks.reserve(tokens.size)
   for index, token in tokens {

@@ -4,12 +4,12 @@ part proofs/rewriting
 
 import random { Rng }
 import ./draft { Draft, TooLarge }
-import ./generation { Generation, Site, Stage, leads_back }
+import ./generation { Generation, Site, Stage, are_in_order, leads_back }
 import ./paths { is_branch_end }
 import ./sequence { Sequence, Token, depth }
 import ./steps {
-  Fate, allows, are_good_weights, are_right_fates, cannot_fit, may_reach, have_answers_of,
-  is_cut_off, is_successor, overflows, stamped, is_rightly_refused, written,
+  Entry, Fate, allows, are_good_weights, are_right_fates, cannot_fit, may_reach, have_answers_of,
+  is_cut_off, is_successor, overflows, pruned, stamped, is_rightly_refused, written,
 }
 
 // What a rule does with a symbol.
@@ -40,6 +40,8 @@ pub fn successor<S: Owned + Copy, E>(
     leads_back(result.branching.tokens(), result.parents, current.tokens())
   }
 
+  claim if succeeds { are_in_order(result.parents, current.tokens().size) }
+  claim if succeeds { result.lucks.size == result.branching.tokens().size }
   claim if succeeds { is_successor(current, rules, result) }
   claim if fails TooLarge(_) { cannot_fit(current, rules, size_limit) }
   claim if fails BadWeights(bad) { is_rightly_refused(current, rules, bad) }
@@ -75,6 +77,8 @@ pub fn successor<S: Owned + Copy, E>(
     }
   }
 
+  proof writing_keeps_order(fates)
+  proof pruning_keeps_order(written(fates), fates.size)
   next.finish(current.lucks())
 }
 
