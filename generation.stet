@@ -1,5 +1,7 @@
 // One generation of a growth, and the symbols in it.
 
+part proofs/generation
+
 import ./branching { Branching }
 import ./luck { Luck }
 import ./paths { is_next_above, is_next_ahead, is_next_below }
@@ -37,6 +39,22 @@ pub spec fn is_lineage<S: Owned + Copy>(history: [Stage<S>]) -> Bool {
       leads_back(stage.branching.tokens(), stage.parents, before)
         and are_in_order(stage.parents, before.size)
     }
+}
+
+// The index of the token in generation `earlier` that the one at `index` of generation `number`
+// came from, by following its parents back.
+pub spec fn origin<S: Owned + Copy>(
+  history: [Stage<S>],
+  number: Int,
+  index: Int,
+  earlier: Int,
+) -> Int {
+  decreases number
+
+  if number <= max(earlier, 0) { return index }
+  stage = history.get(number) else return -1
+  parent = stage.parents.get(index) else return -1
+  origin(history, number - 1, parent, earlier)
 }
 
 // A generation, borrowed from its Growth.
@@ -98,6 +116,10 @@ fn Generation.sites_between(self, start: Size, end: Size) -> List<Site<S>> {
   claim every site in result { identical(site.generation, self) }
   claim result.map(site => Int(site.index))
     == range_list(start, end).filter(index => @tokens().get(index) is some(:symbol(_)))
+  claim every at in 1..result.size { result[at - 1].index < result[at].index }
+  claim every index, token in @tokens() {
+    result.any(site => site.index == index) == (token is :symbol(_) and start <= index < end)
+  }
 
   var sites = List<Site<S>>()
   for index in start..end {
@@ -144,6 +166,13 @@ pub fn Site.parent(self) -> Site<S>? {
   Generation { history, number: number - 1 }.linked_site(history[number].parents[@index])
 }
 
+// Whether `other` is the symbol of generation `number` that this one came from.
+internal spec fn Site.has_ancestor(self, other: Site<S>, number: Int) -> Bool {
+  identical(other.generation.history, @generation.history)
+    and other.generation.number == number
+    and other.index == origin(@generation.history, @generation.number, @index, number)
+}
+
 // Returns the parent, its parent and so on, back to a symbol of the start.
 pub fn Site.ancestors(self) -> List<Site<S>> {
   claim result.size == @generation.number
@@ -151,8 +180,15 @@ pub fn Site.ancestors(self) -> List<Site<S>> {
     identical(if back == 0 { @parent() } else { result[back - 1].parent() }, ancestor)
   }
 
+  claim every back, ancestor in result { @has_ancestor(ancestor, @generation.number - 1 - back) }
+
   var ancestors = List<Site<S>>(), site = self
   while site.parent() is some(parent) {
+    invariant @has_ancestor(site, site.generation.number)
+    invariant every back, ancestor in ancestors {
+      @has_ancestor(ancestor, @generation.number - 1 - back)
+    }
+
     invariant ancestors.size + site.generation.number == @generation.number
     invariant identical(site, ancestors.last() else self)
     invariant every back, ancestor in ancestors {
@@ -161,6 +197,7 @@ pub fn Site.ancestors(self) -> List<Site<S>> {
 
     decreases site.generation.number
 
+    proof origin_goes_on(@generation.history, @generation.number, @index, site.generation.number)
     ancestors.push(parent)
     site = parent
   }
@@ -172,14 +209,38 @@ pub fn Site.ancestors(self) -> List<Site<S>> {
 // generation that's itself, and the list is empty if its line has died out. There's none for an
 // earlier generation, or one that hasn't been grown.
 pub fn Site.descendants(self, number: Int) -> List<Site<S>>? {
+  claim (result is not none) == (@generation.number <= number < @generation.history.size)
+  claim if result is some(found) {
+    every site in found {
+      identical(site.generation.history, @generation.history) and site.generation.number == number
+    }
+  }
+
+  claim if result is some(found) {
+    every at in 1..found.size { found[at - 1].index < found[at].index }
+  }
+
+  claim if result is some(found) {
+    every index, token in @generation.history[number].branching.tokens() {
+      found.any(site => site.index == index)
+        == (token is :symbol(_)
+          and origin(@generation.history, number, index, @generation.number) == @index)
+    }
+  }
+
   history = @generation.history
   if not (@generation.number <= number < history.size) { return none }
 
   // Tokens are in the order of their parents, so what came from one run of them is another run.
   var start = @index, end = @index + 1
-  for later in @generation.number + 1..=number {
-    start = first_from(history[later].parents, start)
-    end = first_from(history[later].parents, end)
+  for reached in @generation.number..number {
+    invariant every index in 0..history[reached].branching.tokens().size {
+      (start <= index < end) == (origin(history, reached, index, @generation.number) == @index)
+    }
+
+    parents = history[reached + 1].parents
+    start = first_from(parents, start)
+    end = first_from(parents, end)
   }
 
   Generation { history, number }.sites_between(start, end)

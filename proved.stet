@@ -81,6 +81,7 @@ pub fn start_and_read(
 
   _ = grown.latest().sites()
   _ = grown.generation(number)?.site(number)
+  _ = grown.trial(number)
   _ = Growth.new(start, size_limit)
 }
 
@@ -110,6 +111,13 @@ pub fn trace_back(site: Site<Int>) {
 
   _ = site.parent()
   _ = site.ancestors()
+}
+
+pub fn trace_forward(site: Site<Int>, number: Int) {
+  claim never panics
+  claim terminates
+
+  _ = site.descendants(number)
 }
 
 // The calls that take no closure look past nothing.
