@@ -2,7 +2,7 @@
 
 import ./branching { Branching }
 import ./generation { Stage, are_in_order }
-import ./luck { Luck, inherit }
+import ./luck { Luck, are_inherited, inherit }
 import ./sequence { Sequence, Token, depth, depth_change }
 import ./steps { Entry, overflow_is_final, overflows, pruned, spells_out, stamped }
 
@@ -99,6 +99,7 @@ pub fn Draft.add_all(edit self, replacement: Sequence<S>, parent: Size) fails To
 pub fn Draft.finish(take self, before: [Luck]) -> Stage<S> {
   proved require @open_count() == 0, are_in_order(@parents, before.size)
   claim result.lucks.size == result.branching.tokens().size
+  claim are_inherited(result.lucks, result.branching.tokens(), result.parents, before)
   claim result.branching.tokens().size <= old @size_limit
   claim spells_out(pruned(old @added), result.branching.tokens(), result.parents)
 

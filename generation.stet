@@ -3,7 +3,7 @@
 part proofs/generation
 
 import ./branching { Branching }
-import ./luck { Luck }
+import ./luck { Luck, are_inherited, children_before }
 import ./paths { is_next_above, is_next_ahead, is_next_below }
 import ./sequence { Sequence, Token }
 
@@ -39,6 +39,20 @@ pub spec fn is_lineage<S: Owned + Copy>(history: [Stage<S>]) -> Bool {
       leads_back(stage.branching.tokens(), stage.parents, before)
         and are_in_order(stage.parents, before.size)
     }
+}
+
+// A stage's parents. The start is like one answer, to a single parent.
+pub spec fn parents_at<S: Owned + Copy>(history: [Stage<S>], number: Int) -> [Size] {
+  stage = history.get(number) else return []
+  if number == 0 { stage.branching.tokens().map(_ => Size(0)) } else { stage.parents }
+}
+
+// Whether the start inherits its lucks from the seed, and each later stage from the one before.
+pub spec fn has_lucks_of<S: Owned + Copy>(history: [Stage<S>], seed: Int) -> Bool {
+  every number, stage in history {
+    spec before = if number == 0 { [Luck.of_seed(seed)] } else { history[number - 1].lucks }
+    are_inherited(stage.lucks, stage.branching.tokens(), parents_at(history, number), before)
+  }
 }
 
 // The index of the token in generation `earlier` that the one at `index` of generation `number`
@@ -133,17 +147,30 @@ Generation<S: Owned + Copy + Shown> is Shown {
   fn text(self) -> Text { "{@sequence()}" }
 }
 
+// How many symbols before this one have the same parent, or in the start, how many are before it.
+internal spec fn Site.place(self) -> Int {
+  parents = parents_at(@generation.history, @generation.number)
+  children_before(@generation.tokens(), parents, parents.get(@index) else 0, @index)
+}
+
 internal fn Site.luck(self) -> Luck { @generation.lucks()[@index] }
 
 // The next three give random numbers, which depend only on this symbol's luck and on what's asked.
 // Different symbols, labels, kinds and seeds give unrelated ones, and none is related to a pick.
 
 // Returns a number that's at least 0 and under 1, evenly spread.
-pub fn Site.fraction(self, label: Int) -> F64 { @luck().fraction(label) }
+pub fn Site.fraction(self, label: Int) -> F64 {
+  claim 0.0 <= result < 1.0
+
+  @luck().fraction(label)
+}
 
 // Returns a number from `lowest` to `highest`, both included and evenly spread, or none if the
 // lowest is above the highest.
 pub fn Site.whole_number(self, label: Int, lowest: Int, highest: Int) -> Int? {
+  claim (result is none) == (lowest > highest)
+  claim if result is some(number) { lowest <= number <= highest }
+
   @luck().whole_number(label, lowest, highest)
 }
 

@@ -4,7 +4,7 @@ pub module
 
 import ./branching { Branching }
 import ./draft
-import ./generation { Stage, is_lineage }
+import ./generation { Stage, has_lucks_of, is_lineage }
 import ./luck { Luck, inherit }
 import ./rewriting
 import ./sequence
@@ -28,6 +28,7 @@ pub type Growth<S: Owned + Copy> {
   claim @history.size > 0
   claim every stage in @history { stage.branching.tokens().size <= @size_limit }
   claim is_lineage(@history)
+  claim has_lucks_of(@history, @seed)
 
 // No generation, including the start, may have more than `size_limit` symbols and brackets. The
 // seed and a symbol's line of descent decide its luck, by which alternatives are picked.

@@ -58,6 +58,8 @@ pub fn Luck.whole_number(self, label: Int, lowest: Int, highest: Int) -> Int? {
 // Multiplies `count` by a fraction of 128 bits, and rounds down. With only 64, some numbers of a
 // wide range would come twice as often as others.
 fn share_of(count: u64, high: u64, low: u64) -> u64 {
+  claim result < count or count == 0
+
   carries = (high *% count).checked_add(low.mul_high(count)) is none
   high.mul_high(count) + if carries { 1 } else { 0 }
 }
@@ -79,15 +81,48 @@ fn box_muller(first: F64, second: F64) -> F64 {
 // stand together. A bracket's luck is never used, and it takes up no place.
 pub fn inherit<S>(tokens: [Token<S>], parents: [Size], before: [Luck]) -> List<Luck> {
   proved require parents.size == tokens.size, every parent in parents { parent < before.size }
-  claim result.size == tokens.size
+  proved require every index, parent in parents {
+    every earlier in 0..index { parents[earlier] <= parent }
+  }
+
+  claim result.size == tokens.size and are_inherited(result, tokens, parents, before)
 
   var lucks = List<Luck>(), place = 0
   lucks.reserve(tokens.size)
   for index, token in tokens {
+    invariant lucks.size == index and are_inherited(lucks, tokens, parents, before)
+    invariant place
+      == if index == 0 { 0 } else { children_before(tokens, parents, parents[index - 1], index) }
+
     if index > 0 and parents[index] != parents[index - 1] { place = 0 }
     lucks.push(before[parents[index]].child(place))
     if token is :symbol(_) { place += 1 }
   }
 
   lucks
+}
+
+// How many of the tokens before `end` are symbols that have this parent.
+pub spec fn children_before<S>(tokens: [Token<S>], parents: [Size], parent: Int, end: Int) -> Int {
+  claim 0 <= result <= max(end, 0)
+  claim result == 0 or any index, other in parents { index < end and other == parent }
+  decreases end
+
+  if end <= 0 { return 0 }
+  children_before(tokens, parents, parent, end - 1)
+    + if tokens.get(end - 1) is some(:symbol(_)) and parents.get(end - 1) == parent { 1 } else { 0 }
+}
+
+// Whether each token's luck comes from just its parent's, and its place among that one's symbols.
+pub spec fn are_inherited<S>(
+  lucks: [Luck],
+  tokens: [Token<S>],
+  parents: [Size],
+  before: [Luck],
+) -> Bool {
+  lucks.size <= parents.size and every index, luck in lucks {
+    spec parent = parents[index]
+    parent < before.size
+      and luck == before[parent].child(children_before(tokens, parents, parent, index))
+  }
 }

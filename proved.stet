@@ -120,6 +120,15 @@ pub fn trace_forward(site: Site<Int>, number: Int) {
   _ = site.descendants(number)
 }
 
+pub fn ask_for_numbers(site: Site<Int>, label: Int, lowest: Int, highest: Int) {
+  claim never panics
+  claim terminates
+
+  _ = site.fraction(label)
+  _ = site.whole_number(label, lowest, highest)
+  _ = site.bell_curve(label)
+}
+
 // The calls that take no closure look past nothing.
 pub proof fn plain_context_is_nearest(site: Site<Int>, other: Size) {
   spec tokens = site.generation.tokens()

@@ -5,6 +5,7 @@ part proofs/rewriting
 import random { Rng }
 import ./draft { Draft, TooLarge }
 import ./generation { Generation, Site, Stage, are_in_order, leads_back }
+import ./luck { are_inherited }
 import ./paths { is_branch_end }
 import ./sequence { Sequence, Token, depth }
 import ./steps {
@@ -42,6 +43,10 @@ pub fn successor<S: Owned + Copy, E>(
 
   claim if succeeds { are_in_order(result.parents, current.tokens().size) }
   claim if succeeds { result.lucks.size == result.branching.tokens().size }
+  claim if succeeds {
+    are_inherited(result.lucks, result.branching.tokens(), result.parents, current.lucks())
+  }
+
   claim if succeeds { is_successor(current, rules, result) }
   claim if fails TooLarge(_) { cannot_fit(current, rules, size_limit) }
   claim if fails BadWeights(bad) { is_rightly_refused(current, rules, bad) }
