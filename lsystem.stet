@@ -4,7 +4,7 @@ pub module
 
 import ./branching { Branching }
 import ./draft
-import ./generation { Stage, has_lucks_of, is_lineage }
+import ./generation { Stage, has_lucks_of, is_lineage, one_more_stage }
 import ./luck { Luck, inherit }
 import ./rewriting
 import ./sequence
@@ -101,5 +101,8 @@ pub fn Growth.step<S: Owned + Copy, E>(edit self, rules: fn(Site<S>) -> Rewrite<
   claim if fails BadWeights(bad) { is_rightly_refused(@latest(), rules, bad) }
 
   next = rewriting.successor(@latest(), @size_limit, rules)
+
+  // This is only here to make the proof quicker.
+  proof one_more_stage(@history, next, @seed)
   @history.push(next)
 }

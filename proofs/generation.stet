@@ -1,4 +1,4 @@
-// What the proof of `ancestors` needs.
+// What the proofs of `ancestors` and `step` need.
 
 part of generation
 
@@ -19,4 +19,19 @@ proof fn origin_goes_on<S: Owned + Copy>(
       and stage.parents.get(index) is some(parent) {
     origin_goes_on(history, number - 1, parent, earlier)
   }
+}
+
+// A stage that leads back to the last one, and inherits from it, carries a history on. Each kind of
+// rules proves `step` again, and this keeps that search short.
+pub proof fn one_more_stage<S: Owned + Copy>(history: [Stage<S>], next: Stage<S>, seed: Int) {
+  spec last = history[history.size - 1]
+  spec tokens = next.branching.tokens()
+
+  require history.size > 0, is_lineage(history), has_lucks_of(history, seed)
+  require leads_back(tokens, next.parents, last.branching.tokens())
+  require are_in_order(next.parents, last.branching.tokens().size)
+  require next.lucks.size == tokens.size,
+    are_inherited(next.lucks, tokens, next.parents, last.lucks)
+
+  claim is_lineage(history + [next]) and has_lucks_of(history + [next], seed)
 }

@@ -25,7 +25,7 @@ fn rules(site: Site<Part>) -> Rewrite<Part> {
   }
 }
 
-// These two claims rest on the package's own.
+// These claims rest on the package's own.
 fn grow(edit growth: Growth<Part>) {
   claim if succeeds { growth.latest().number == (old growth).latest().number + 1 }
 
@@ -39,6 +39,20 @@ fn age(site: Site<Part>) -> Int {
   site.ancestors().size
 }
 
+fn buds_at(growth: Growth<Part>, number: Int) -> Int? {
+  claim never panics
+
+  trial = try growth.trial(number)
+  first = try trial.generation(0)?.site(0)
+  (try first.descendants(number)).count(site => site.symbol is :bud(_))
+}
+
+fn roll(site: Site<Note>) -> Int? {
+  claim result is some(number) and 1 <= number <= 6
+
+  site.whole_number(0, 1, 6)
+}
+
 fn compose() {
   motif = Sequence([Note { pitch: 1.0 }])
   var growth = Growth.new(motif.graft(motif), size_limit: 100), asked = 0
@@ -46,7 +60,7 @@ fn compose() {
     asked += 1
     if asked > 9 { fail TooLong {} }
     higher = site.toward_tips_where(note => note.pitch > site.symbol.pitch)
-    Console.print("{higher.size}")
+    Console.print("{higher.size} {roll(site) else 0} {site.fraction(0)} {site.bell_curve(0)}")
     if higher.is_empty() { :keep } else { :cut_after(motif.join(motif)) }
   })
 }
@@ -55,6 +69,7 @@ fn main() {
   var growth = Growth.new(Sequence<Part>([:bud(0)]), size_limit: 100)
   grow(edit growth)
   Console.print("{age(growth.latest().sites()[0])}")
+  Console.print("{buds_at(growth, 1) else 0}")
   compose()
 }
 STET
