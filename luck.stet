@@ -90,6 +90,7 @@ pub fn inherit<S>(tokens: [Token<S>], parents: [Size], before: [Luck]) -> List<L
   var lucks = List<Luck>(), place = 0
   lucks.reserve(tokens.size)
   for index, token in tokens {
+    // The lucks so far are right, and `place` counts the symbols of the latest parent.
     invariant lucks.size == index and are_inherited(lucks, tokens, parents, before)
     invariant place
       == if index == 0 { 0 } else { children_before(tokens, parents, parents[index - 1], index) }

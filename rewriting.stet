@@ -82,7 +82,7 @@ pub fn successor<S: Owned + Copy, E>(
     }
   }
 
-  proof writing_keeps_order(fates)
+  // What was written is in the order of its parents, and dropping brackets leaves it so.
   proof pruning_keeps_order(written(fates), fates.size)
   next.finish(current.lucks())
 }

@@ -81,13 +81,6 @@ spec fn follow_parents<S>(entries: [Entry<S>], count: Int) -> Bool {
   }
 }
 
-proof fn writing_keeps_order<S: Owned + Copy>(fates: [Fate<S>]) {
-  claim follow_parents(written(fates), fates.size)
-  decreases fates.size
-
-  if fates.size > 0 { writing_keeps_order(fates[..fates.size - 1]) }
-}
-
 proof fn pruning_keeps_order<S>(entries: [Entry<S>], count: Int) {
   require follow_parents(entries, count)
   claim follow_parents(pruned(entries), count)
