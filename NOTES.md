@@ -2,6 +2,7 @@
 
 ## Open questions
 - Should the bounds of a whole number change which number is drawn? The ticket names only symbols, labels, kinds and seeds as making numbers unrelated. So here one symbol's whole numbers under one label lie equally far along their ranges, and a bound that moves a little in a trial moves the number only a little. Two unrelated whole numbers need two labels.
+- Is the ticket's allowance of 8 more bytes for each symbol or bracket meant to cover fixed costs too? A luck is exactly 8 bytes, but each generation's list of them also has a header and the allocator's rounding. I measured 7.4 to 8.8 more bytes a token for generations of 100 to a million tokens, and 60 for generations of one. Trimming the other lists to make up for that made some steps 70% slower, so it's left.
 
 ## Rules that must always hold
 1. My brackets are balanced in every generation.
@@ -30,4 +31,4 @@
 - The same question always gets the same number, whoever asks and whenever, and asking changes nothing. Different symbols, labels, kinds and seeds give unrelated numbers, and none is related to any pick.
 - A trial is a separate growth as it stood at a generation: the generations up to that one, with their numbers, ancestry and luck, and the same seed and size limit. There's none for a generation that hasn't been grown. A trial can have trials of its own.
 - A symbol's descendants come in order. In its own generation, that's itself, and if its line has died out, the list is empty. For an earlier generation, or one that hasn't been grown, there's none.
-- Picks and numbers don't get slower as a growth gets older, and finding one symbol's descendants doesn't search a whole generation. Luck adds at most 8 bytes to the history for each symbol or bracket, and at most 50% to the time of a step.
+- Picks and numbers don't get slower as a growth gets older, and finding one symbol's descendants doesn't search a whole generation. Luck adds 8 bytes to the history for each symbol or bracket, besides the fixed costs in the question above, and at most 50% to the time of a step.

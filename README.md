@@ -147,10 +147,14 @@ trial, bud at 4: [stem(4), stem(5), stem(9), bud, stem(2), stem(6), bud, stem(7)
 - **A step** writes exactly what your rules answer for each symbol, in order, less the empty branches. Every answer is about the generation before, so no rule sees what another wrote. Of a list of alternatives, it writes one whose weight is above 0. steps.stet defines a step.
 - **A cut** leaves nothing of the rest of its branch but the stump, and removes no other symbol. No grown generation has an empty branch.
 - **Parents.** Each symbol's parent is the one that was kept or replaced to make it, and only those of the start have none. `ancestors` follows the parents all the way to the start.
+- **Descendants.** A symbol's descendants in a later generation are exactly the symbols that have it among their `ancestors`, in order and once each. In its own generation it's just itself, and there's none just for an earlier generation or one that hasn't been grown.
+- **Luck.** In growths of one seed, symbols with the same line of descent have the same luck and give the same numbers, whatever their values, the limits, or what was done to other limbs. That the picks follow that luck is only tested.
+- **Numbers.** A fraction is at least 0 and under 1. A whole number is within its bounds, and there's none just if the lowest is above the highest.
+- **Trials.** There's one for each generation that has been grown, and no other. It's identical to the whole growth as it stood then, whatever steps have been taken since. It's a separate value, which Stet lets no step of another change.
 - **The limit.** No generation is over it, and a step only fails with `TooLarge` if what has been written can't fit, whatever the remaining symbols become.
 - **History.** The start is kept as it's given. A step that fails changes nothing, and one that succeeds adds one generation and leaves the earlier ones alone. `latest`, `generation`, `site` and `sites` give what they say.
 - **Weights.** A step never picks from a list that has a negative or NaN weight, or no finite total above 0, and it refuses no other list. `BadWeights` has the index of a symbol, and the whole of such a list, which your rules gave for it and didn't put under a weight of 0.
-- **No panics.** Building a sequence, printing, `Growth.new`, `step`, `latest`, `generation`, `site`, `sites`, `parent`, `ancestors` and the context calls always end, and never panic, if that's true of the functions that you pass them.
+- **No panics.** Building a sequence, printing, `Growth.new`, `step`, `trial`, `latest`, `generation`, `site`, `sites`, `parent`, `ancestors`, `descendants`, the three kinds of number and the context calls always end, and never panic, if that's true of the functions that you pass them.
 
 Where the proofs stop:
 
@@ -166,10 +170,14 @@ Where the proofs stop:
 - That alternatives are picked in proportion to their weights, by samples of up to 20 alternatives, that scaling the weights changes no pick, down to the smallest float, and that any place in a list of 70,000 can be picked.
 - That only the alternatives that are picked count toward the limit.
 - That picking an alternative whose own list is bad refuses the step, and doesn't pick another.
-- That a seed repeats, that each of its bits matters, and that the luck doesn't repeat in 300 generations. One seed's picks are recorded, and picking only uses the parts of `random` that it promises to keep the same from one release of Stet to the next.
+- That a seed repeats, that each of its bits matters, and that the luck doesn't repeat in 300 generations. One seed's picks and numbers are recorded, and they only use the parts of `random` and `splitmix` that are promised to stay the same from one release of Stet to the next. The bell curve also uses `ln` and `cos`, so its last digits could change.
+- That a trial regrows what the original grew, and that a limb picks the same when another is cut, for 200 seeds. That each level of nesting is picked independently.
+- That fractions and whole numbers are evenly spread, up to the range of all the Ints, and that the bell curve has its shape, by samples of 100,000. That it's finite, at the extreme draws.
+- That different symbols, labels, kinds, seeds and picks are unrelated, by comparing them in pairs. A luck has 64 bits, so two lines of descent may share one by chance, which first becomes likely among billions of symbols.
 - That the rules are asked once about each symbol, in order, and not about what's cut off. That a rule's own failure reaches you, and that rules which keep a count work too.
 - How sequences and failures print, and the numbers in `Unbalanced` and `TooLarge`.
 - That a program which imports the package can prove it for its own symbols and rules (test/importer.sh tries two kinds).
-- Size: test/large.stet grows a generation of 4 million tokens and 2,000 generations of a filament, and picks through alternatives nested a million deep, in about a second.
+- Size: test/large.stet grows a generation of 4 million tokens and 2,000 generations of a filament, picks through alternatives nested a million deep, finds the descendants of each of a million symbols, and takes 5,000 steps on 1,000 symbols that each pick and ask for a number, in about two seconds in all.
+- That the two programs on this page print what it shows (test/readme.sh).
 
-Context, steps, alternatives and parents are also compared with a slow model on real trees (tests/model.tests), which would catch a mistake in the definitions that the proofs use.
+Context, steps, alternatives, parents, descendants and lines of descent are also compared with a slow model on real trees (tests/model.tests), which would catch a mistake in the definitions that the proofs use.
