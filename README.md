@@ -147,9 +147,9 @@ trial, bud at 4: [stem(4), stem(5), stem(9), bud, stem(2), stem(6), bud, stem(7)
 - **A step** writes exactly what your rules answer for each symbol, in order, less the empty branches. Every answer is about the generation before, so no rule sees what another wrote. Of a list of alternatives, it writes one whose weight is above 0. steps.stet defines a step.
 - **A cut** leaves nothing of the rest of its branch but the stump, and removes no other symbol. No grown generation has an empty branch.
 - **Parents.** Each symbol's parent is the one that was kept or replaced to make it, and only those of the start have none. `ancestors` follows the parents all the way to the start.
-- **Descendants.** A symbol's descendants in a later generation are exactly the symbols that have it among their `ancestors`, in order and once each. In its own generation it's just itself, and there's none just for an earlier generation or one that hasn't been grown.
+- **Descendants.** A symbol's descendants in a later generation are exactly the symbols that have it among their `ancestors`, in order and once each. In its own generation it's just itself. The answer is none exactly when the generation is an earlier one, or hasn't been grown.
 - **Luck.** In growths of one seed, symbols with the same line of descent have the same luck and give the same numbers, whatever their values, the limits, or what was done to other limbs. That the picks follow that luck is only tested.
-- **Numbers.** A fraction is at least 0 and under 1. A whole number is within its bounds, and there's none just if the lowest is above the highest.
+- **Numbers.** A fraction is at least 0 and under 1. A whole number is within its bounds, and is none exactly when the lowest is above the highest.
 - **Trials.** There's one for each generation that has been grown, and no other. It's identical to the whole growth as it stood then, whatever steps have been taken since. It's a separate value, which Stet lets no step of another change.
 - **The limit.** No generation is over it, and a step only fails with `TooLarge` if what has been written can't fit, whatever the remaining symbols become.
 - **History.** The start is kept as it's given. A step that fails changes nothing, and one that succeeds adds one generation and leaves the earlier ones alone. `latest`, `generation`, `site` and `sites` give what they say.
