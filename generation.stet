@@ -92,9 +92,11 @@ internal fn Generation.new(history: [Stage<S>], number: Size) -> Generation<S> {
   Generation { history, number }
 }
 
-fn Generation.branching(self) -> read Branching<S> { @history[@number].branching }
+internal fn Generation.stage(self) -> read Stage<S> { @history[@number] }
 
-internal fn Generation.lucks(self) -> [Luck] { @history[@number].lucks }
+fn Generation.branching(self) -> read Branching<S> { @stage().branching }
+
+internal fn Generation.lucks(self) -> [Luck] { @stage().lucks }
 
 pub fn Generation.sequence(self) -> read Sequence<S> { @branching().sequence }
 

@@ -3,6 +3,7 @@
 pub module
 
 import ./branching { Branching }
+import ./cutting
 import ./draft
 import ./generation { Stage, has_lucks_of, is_lineage, one_more_stage }
 import ./luck { Luck, inherit }
@@ -18,6 +19,7 @@ pub type Site<S: Owned + Copy> = generation.Site<S>
 pub type Rewrite<S: Owned + Copy> = rewriting.Rewrite<S>
 pub type TooLarge = draft.TooLarge
 pub type BadWeights = rewriting.BadWeights
+pub type NoSymbol = cutting.NoSymbol
 
 // A starting sequence, and every generation that has been grown from it.
 pub type Growth<S: Owned + Copy> {
@@ -63,8 +65,9 @@ pub fn Growth.generation(self, number: Int) -> Generation<S>? {
   if 0 <= number < @history.size { Generation.new(@history, number) } else { none }
 }
 
-// Returns a separate growth, as this one stood when generation `number` was its latest, or none if
-// that hasn't been grown. The generations up to that one are copied.
+// Returns a separate growth, as this one last stood while generation `number` was its latest, or
+// none if that hasn't been grown. The generations up to that one are copied, with any cuts made in
+// them.
 pub fn Growth.trial(self, number: Int) -> Growth<S>? {
   claim (result is not none) == (0 <= number <= @latest().number)
   claim if result is some(trial) {
@@ -105,4 +108,13 @@ pub fn Growth.step<S: Owned + Copy, E>(edit self, rules: fn(Site<S>) -> Rewrite<
   // This is only here to make the proof quicker.
   proof one_more_stage(@history, next, @seed)
   @history.push(next)
+}
+
+// Removes the symbol at `index` of the latest generation, and the rest of its branch, without
+// taking a step. Any branch that has no symbols loses its brackets, and positions close up. Each
+// symbol that's left keeps its parent and its luck. If there's no symbol at `index`, nothing
+// changes.
+pub fn Growth.cut(edit self, index: Int) fails NoSymbol {
+  rest = cutting.cut(@latest(), index)
+  @history[@history.size - 1] = rest
 }

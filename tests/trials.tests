@@ -48,6 +48,34 @@ test "a limb that isn't cut grows as it did, for each of 200 seeds" {
   }
 }
 
+test "a limb grows as it did when another is cut between steps, for each of 200 seeds" {
+  winter = each(0, 3)
+  for seed in 0..200 {
+    original = grown(8, seed)
+    var trial = try original.trial(winter)
+    trial.cut(2)
+    _ = grow(edit trial, 8 - winter, growing)
+
+    // A cut in the start moves B there.
+    last = (try trial.generation(0)).tokens().size - 1
+    expect (try limb(original, 4)).size >= 9 and limb(trial, last) == limb(original, 4)
+    expect not spell(trial.latest()).contains("A")
+  }
+}
+
+test "a trial regrows a pruned original, given the same rules and cuts" (seed: Int) {
+  var original = grown(3, seed)
+  original.cut(2)
+  _ = grow(edit original, 3, growing)
+
+  var earlier = try original.trial(1), same = try original.trial(3)
+  _ = grow(edit earlier, 2, growing)
+  earlier.cut(2)
+  _ = grow(edit earlier, 3, growing)
+  _ = grow(edit same, 3, growing)
+  expect record(earlier) == record(original) and record(same) == record(original)
+}
+
 test "a trial has the generations up to its own, and regrows the rest" (seed: Int) {
   original = grown(8, seed)
   before = record(original)
