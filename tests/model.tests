@@ -1,6 +1,6 @@
 // Compares the package with a slow model, which works on real trees and calls none of its code.
 
-import lsystem { Growth, Rewrite, Site, TooLarge }
+import lsystem { Growth, NoSymbol, Rewrite, Site, TooLarge }
 import ./letters { grow, numbers, parse, spell, start }
 
 // A symbol knows its index in the text.
@@ -72,17 +72,20 @@ fn lowest(axis: [Node], wanted: Str) -> List<Int> {
   lowest(axis[1..], wanted)
 }
 
+fn contexts_in(growth: Growth<Char>) -> List<Context> {
+  growth.latest().sites().map(site => Context {
+    index: site.index,
+    below: site.toward_root()?.index,
+    above: site.toward_tips().map(tip => Int(tip.index)),
+    ahead: site.ahead()?.index,
+  })
+}
+
 test "context agrees with the model on every small tree" {
   for text in all_texts(each(0..=8)) {
     growth = start(text)
     sites = growth.latest().sites()
-    expect contexts(tree(text), none, "ab") == sites.map(site => Context {
-      index: site.index,
-      below: site.toward_root()?.index,
-      above: site.toward_tips().map(tip => Int(tip.index)),
-      ahead: site.ahead()?.index,
-    })
-
+    expect contexts(tree(text), none, "ab") == contexts_in(growth)
     expect contexts(tree(text), none, "a") == sites.map(site => Context {
       index: site.index,
       below: site.toward_root_where(letter => letter == 'a')?.index,
@@ -211,23 +214,35 @@ fn grow_lines(edit growth: Growth<Char>, steps: [List<Fate>]) -> List<Map<Int, L
   var text = spell(growth.latest())
   count = text.count("a") + text.count("b")
   var lines: List<Map<Int, Line>> = [by_index(text, List<Line>.filled_by(count, place => [place]))]
-  for fates in steps {
-    var parents = List<Int>()
-    next = written(rewritten(tree(text), fates), edit parents)
-    if next.size > growth.size_limit { continue }
-
-    growth.step(site => rewrite_for(fate_at(fates, site.index)))
-    lines.push(by_index(next, next_lines(parents, lines[lines.size - 1])))
-    text = next
-  }
+  for fates in steps { step_both(edit growth, edit text, edit lines, fates) }
 
   lines
 }
 
-// A symbol's descendants are those whose lines begin with its own.
+// Takes a step, if it fits, in both the growth and the model.
+fn step_both(
+  edit growth: Growth<Char>,
+  edit text: Text,
+  edit lines: List<Map<Int, Line>>,
+  fates: [Fate],
+) {
+  var parents = List<Int>()
+  next = written(rewritten(tree(text), fates), edit parents)
+  if next.size > growth.size_limit { return }
+
+  growth.step(site => rewrite_for(fate_at(fates, site.index)))
+  lines.push(by_index(next, next_lines(parents, lines[lines.size - 1])))
+  text = next
+}
+
 fn check_descendants(first: Str, steps: [List<Fate>]) {
   var growth = start(first, size_limit: 40)
   lines = grow_lines(edit growth, steps)
+  expect_descendants(growth, lines)
+}
+
+// A symbol's descendants are those whose lines begin with its own.
+fn expect_descendants(growth: Growth<Char>, lines: [Map<Int, Line>]) {
   for own, symbols in lines {
     for index, line in symbols {
       site = growth.generation(own)?.site(index) else panic("the model has a symbol there")
@@ -317,5 +332,81 @@ test "alternatives agree with the model, and fit exactly if their picks do" (
   if next.size > first.size {
     var short = start(first, next.size - 1, seed)
     expect short.step(_ => answer) fails TooLarge { .. }
+  }
+}
+
+// Returns an axis without the symbol at `index`, or what follows that in its branch.
+fn without_limb(axis: [Node], index: Int) -> List<Node> {
+  end = axis.find_where(node => node is :symbol(at, _) and at == index) else axis.size
+  axis[..end].map(node => if node is :branch(side) {
+    :branch(without_limb(side, index))
+  } else {
+    node
+  })
+}
+
+// Cuts both the growth and the model. Each symbol that's left keeps its line.
+fn cut_both(edit growth: Growth<Char>, edit text: Text, edit symbols: Map<Int, Line>, index: Int) {
+  if not symbols.has(index) {
+    expect growth.cut(index) fails NoSymbol { .. }
+    return
+  }
+
+  growth.cut(index)
+  var left = List<Int>()
+  text = written(without_limb(tree(text), index), edit left)
+  symbols = by_index(text, left.map(at => copy symbols[at]))
+}
+
+type Position = Int where -1 <= it <= 30
+type Action = step(List<Fate>) | cut(Position)
+
+fn check_actions(first: Str, actions: [Action], seed: Int) {
+  var growth = start(first, 40, seed), text: Text = first, lines = grow_lines(edit growth, [])
+  var texts: List<Text> = [first]
+  for action in actions {
+    match action {
+      :step(fates) => step_both(edit growth, edit text, edit lines, fates)
+      :cut(index) => cut_both(edit growth, edit text, edit lines[lines.size - 1], index)
+    }
+
+    texts.truncate(lines.size - 1)
+    texts.push(text)
+    expect growth.latest().number == lines.size - 1
+    for number, was in texts { expect growth.generation(number).map(spell) == was }
+    expect contexts(tree(text), none, "ab") == contexts_in(growth)
+  }
+
+  expect_descendants(growth, lines)
+  for number, symbols in lines {
+    for index, line in symbols {
+      site = growth.generation(number)?.site(index) else panic("the model has a symbol there")
+      expect numbers(site) == numbers_of_line(line, seed)
+      expect site.parent().map(parent => copy lines[number - 1][parent.index])
+        == if number == 0 { none } else { copy line[..number] }
+    }
+  }
+}
+
+test "a cut agrees with the model at every position of every small tree, and of its successor" {
+  fates: List<Fate> = [:double, :keep, :nest]
+  for text in all_texts(each(0..=5)) {
+    for index in -1..=text.size { check_actions(text, [:cut(index), :step(fates)], seed: 1) }
+    for index in -1..=2 * text.size { check_actions(text, [:step(fates), :cut(index)], seed: 1) }
+  }
+}
+
+test "cuts among steps agree with the model" (actions: [Action; 8], seed: Int) {
+  check_actions("a[b[a]b][][[a]b]ab[a]", actions, seed)
+}
+
+test "a cut leaves what a step leaves that cuts there and keeps the rest, on every small tree" {
+  for text in all_texts(each(0..=7)) {
+    for site in start(text).latest().sites() {
+      var cut = start(text), stepped = start(text)
+      cut.cut(site.index)
+      stepped.step(other => if other.index == site.index { :cut } else { :keep })
+      expect cut.latest().tokens() == stepped.latest().tokens()
+    }
   }
 }
