@@ -32,6 +32,12 @@ fn grow_wide(steps: Int) {
     tip.ancestors().all(site => site.index == site.generation.tokens().size - 1),
     "the last bud came from the last bud of each generation",
   )
+
+  // The lowest side branch holds half of the tree.
+  luck = tip.fraction(0)
+  growth.cut(2)
+  check(growth.latest().tokens().size == (size - 1) / 2, "the cut took one limb")
+  check(growth.latest().sites().last()?.fraction(0) == luck, "the last bud has kept its luck")
 }
 
 // A signal runs down a filament, by one symbol in each generation.
@@ -102,10 +108,37 @@ fn grow_old(count: Size, steps: Int) {
   check(line.map(site => Int(site.index)) == [count / 2], "a symbol has stayed in its place")
 }
 
+// A row is kept for many steps, and then cut from its tip, one symbol at a time.
+fn cut_old(count: Size, steps: Int) {
+  began = Clock.monotonic()
+  var growth = Growth.new(Sequence(List.filled_by(count, at => at)), size_limit: count)
+  for _ in 0..steps { growth.step(_ => :keep) }
+  for _ in 0..count { growth.cut(growth.latest().tokens().size - 1) }
+
+  check(growth.latest().number == steps and growth.latest().tokens().is_empty(), "all was cut")
+  check(growth.generation(steps - 1)?.tokens().size == count, "the generation before is whole")
+  check(Clock.monotonic() - began < 10s, "the steps and the cuts took under 10 seconds")
+}
+
+// Each generation is tiny, so these cuts would only be slow if they went through the history.
+fn cut_every_winter(years: Int) {
+  began = Clock.monotonic()
+  var growth = Growth.new(Sequence<Part>([:bud]), size_limit: 2)
+  for _ in 0..years {
+    growth.step(_ => :replace(Sequence<Part>([:bud, :bud])))
+    growth.cut(1)
+  }
+
+  check(growth.latest().number == years and "{growth.latest()}" == "bud", "one bud is left")
+  check(Clock.monotonic() - began < 10s, "the years of pruning took under 10 seconds")
+}
+
 fn main() {
   grow_wide(20)
   grow_long(2000)
   choose_deep(1_000_000)
   find_descendants(1_000_000)
   grow_old(count: 1000, steps: 5000)
+  cut_old(count: 1000, steps: 2000)
+  cut_every_winter(200_000)
 }
