@@ -59,6 +59,8 @@ demo/ is a larger example, which draws a cherry tree whose limbs thicken by a si
 
 A branch with no symbols left loses its brackets. A step fails, and changes nothing, if the generation would have more than `size_limit` symbols and brackets (`TooLarge`), if weights are negative, NaN or have no finite total above 0 (`BadWeights`), or if your rules fail. Their failure reaches you as it is, so if a rule runs a growth of its own, catch that one's `TooLarge` and `BadWeights` in the rule, or they'll look like the step's.
 
+**Cut between steps** with `growth.cut(index)`, where the index is a symbol's position among the latest generation's symbols and brackets, from 0. It leaves just what a step would that cut that symbol and kept the others, but adds no generation. The latest, even if it's the start, keeps its number and reads as pruned from then on, to you and to the next step's rules. Positions close up, so a second cut uses the new ones. Each symbol that's left keeps its parent and its luck. A cut at a bracket, or outside the generation, fails with `NoSymbol` and changes nothing. A cut takes time in proportion to the latest generation.
+
 **Look around** from a `Site`, which is a symbol in its place. In `A [ B C ] [ D ] E`:
 
 | Call | Gives | From A | From D |
@@ -81,13 +83,13 @@ Each gives sites, so a rule can look further by calling again. Each also has a f
 
 The same question always gets the same answer, whether a rule asks or your drawing code does, and asking changes nothing. Different symbols, labels, kinds and seeds give unrelated numbers, and none is related to any pick. Other bounds under the same label don't, so use a label for each purpose.
 
-Numbers and picks come from the symbol's **luck**, which depends only on the seed and its line of descent: its first ancestor's place among the symbols of the start, and then, for each step, its place among the symbols that the parent's answer wrote. Brackets aren't counted. A kept symbol is in first place, so it has fresh luck in each generation. To keep an angle for life, put it in the symbol.
+Numbers and picks come from the symbol's **luck**, which depends only on the seed and its line of descent: its first ancestor's place among the symbols of the start, and then, for each step, its place among the symbols that the parent's answer wrote. Brackets aren't counted, and a later cut changes no symbol's place. A kept symbol is in first place, so it has fresh luck in each generation. To keep an angle for life, put it in the symbol.
 
 History takes 32 bytes for each symbol or bracket of each generation, besides the tokens themselves and a few hundred bytes for each generation. To let it go in a long run, carry on with `Growth.new(growth.latest().sequence(), size_limit, new_seed)`, which starts new lines of descent.
 
 ## Pruning trials
 
-`growth.trial(number)` gives a separate growth as it stood at that generation, or none if that hasn't been grown. It has a copy of the generations up to that one, and the same seed and size limit. Given the same rules it grows just what the original grew, so any difference comes from what you did differently.
+`growth.trial(number)` gives a separate growth as it stood at that generation, or none if that hasn't been grown. It has a copy of the generations up to that one, and the same seed and size limit. Given the same rules and cuts it grows just what the original grew, so any difference comes from what you did differently.
 
 ```stet
 import plants/lsystem { Growth, Rewrite, Sequence, Site }
@@ -117,13 +119,11 @@ fn report(name: Str, growth: Growth<Part>) {
 fn main() {
   sapling = Sequence<Part>([:stem(5)]).branch([:bud]).then([:bud])
   var original = Growth.new(sapling, size_limit: 1000, seed: 1)
-  original.step(grow)
-  original.step(_ => :keep)  // It rests in the step in which the trial is pruned.
-  for _ in 0..2 { original.step(grow) }
+  for _ in 0..3 { original.step(grow) }
 
   // Go back to generation 1, cut the side limb at its base, and regrow.
   var trial = original.trial(1) else panic("generation 1 has been grown")
-  trial.step(site => if site.index == 2 { :cut } else { :keep })
+  trial.cut(2)
   for _ in 0..2 { trial.step(grow) }
 
   report("original", original)
@@ -131,13 +131,14 @@ fn main() {
 }
 ```
 ```text
-original, bud at 2: [stem(2), stem(3), stem(4), bud, bud, stem(7), bud]
-original, bud at 4: [stem(4), stem(5), stem(9), bud, stem(2), stem(6), bud, stem(7), bud, bud]
+original, bud at 2: [stem(2), stem(8), stem(5), bud, stem(3), bud, bud]
+original, bud at 4: [stem(4), stem(1), stem(2), bud, bud, stem(4), bud, bud, stem(3), stem(4), bud]
 trial, bud at 2: []
-trial, bud at 4: [stem(4), stem(5), stem(9), bud, stem(2), stem(6), bud, stem(7), bud, bud]
+trial, bud at 4: [stem(4), stem(1), stem(2), bud, bud, stem(4), bud, bud, stem(3), stem(4), bud]
 ```
 
-- **Two trials compare at equal numbers of steps.** Each step gives every symbol fresh luck, even one that keeps it. So if the cut has a step of its own, give the other growth a step that keeps everything, as above. Or else cut in a growing step, with `if site.index == 2 { :cut } else { grow(site) }`.
+- **Two trials compare at equal numbers of steps.** Each step gives every symbol fresh luck, even one that keeps it. `cut` takes no step, so the two growths above stay the same age.
+- **A trial has the cuts that were made before it was taken,** in its generation and the earlier ones. To repeat a later cut, make it again when the trial gets there.
 - **A cut still reaches other limbs through rules that look at context.** It doesn't change their luck, but a rule that looks toward the root or the tips may see something else, and give another answer.
 
 ## What's proved
