@@ -63,6 +63,10 @@ fn find_ends<S>(tokens: [Token<S>]) -> List<Size> {
 
   var ends = List<Size>.filled(tokens.size + 1, tokens.size)
   for index in reverse 0..tokens.size {
+    // Users' programs need this to prove that a cut never panics.
+    invariant ends.size == tokens.size + 1
+      and every at in index..=tokens.size { is_branch_end(tokens, at, ends[at]) }
+
     ends[index] = match tokens[index] {
       :symbol(_) => ends[index + 1]
       :open => ends[ends[index + 1] + 1]

@@ -1,8 +1,8 @@
 // The next generation, while a step is writing it.
 
 import ./branching { Branching }
-import ./generation { Stage, are_in_order }
-import ./luck { Luck, are_inherited, inherit }
+import ./generation { Stage, are_in_order, has_fresh_places }
+import ./luck { Luck, are_inherited, inherit, places_among }
 import ./sequence { Sequence, Token, depth, depth_change }
 import ./steps { Entry, overflow_is_final, overflows, pruned, spells_out, stamped }
 
@@ -99,11 +99,18 @@ pub fn Draft.add_all(edit self, replacement: Sequence<S>, parent: Size) fails To
 pub fn Draft.finish(take self, before: [Luck]) -> Stage<S> {
   proved require @open_count() == 0, are_in_order(@parents, before.size)
   claim result.lucks.size == result.branching.tokens().size
-  claim are_inherited(result.lucks, result.branching.tokens(), result.parents, before)
+  claim are_inherited(result.lucks, result.parents, result.places, before)
+  claim has_fresh_places(result)
   claim result.branching.tokens().size <= old @size_limit
   claim spells_out(pruned(old @added), result.branching.tokens(), result.parents)
 
   lucks = inherit(@tokens, @parents, before)
+  spec places = places_among(@tokens, @parents)
   sequence = Sequence.from_balanced(take @tokens)
-  Stage { branching: Branching(sequence), parents: take @parents, lucks }
+  Stage {
+    branching: Branching(sequence),
+    parents: take @parents,
+    lucks,
+    places: proof_only(places),
+  }
 }

@@ -3,7 +3,7 @@
 part proofs/generation
 
 import ./branching { Branching }
-import ./luck { Luck, are_inherited, children_before }
+import ./luck { Luck, are_inherited, places_among }
 import ./paths { is_next_above, is_next_ahead, is_next_below }
 import ./sequence { Sequence, Token }
 
@@ -14,6 +14,10 @@ pub data Stage<S: Owned + Copy> {
   // For each token, the index of the one that it came from in the stage before. The start has none.
   parents: List<Size>,
   lucks: List<Luck>,  // There's one for each token.
+
+  // For each token, its place among its parent's symbols when it was written. It can't be counted
+  // from the tokens, since some of those before it may since have been cut.
+  places: ProofOnly<List<Int>>,
 }
 
 // Whether each token has a parent, and that of each symbol is one of the symbols in `before`.
@@ -47,11 +51,18 @@ pub spec fn parents_at<S: Owned + Copy>(history: [Stage<S>], number: Int) -> [Si
   if number == 0 { stage.branching.tokens().map(_ => Size(0)) } else { stage.parents }
 }
 
+// Whether each token's place is the number of symbols before it that have the same parent, as it is
+// when a step has just written it.
+pub spec fn has_fresh_places<S: Owned + Copy>(stage: Stage<S>) -> Bool {
+  opaque
+  stage.places == places_among(stage.branching.tokens(), stage.parents)
+}
+
 // Whether the start inherits its lucks from the seed, and each later stage from the one before.
 pub spec fn has_lucks_of<S: Owned + Copy>(history: [Stage<S>], seed: Int) -> Bool {
   every number, stage in history {
     spec before = if number == 0 { [Luck.of_seed(seed)] } else { history[number - 1].lucks }
-    are_inherited(stage.lucks, stage.branching.tokens(), parents_at(history, number), before)
+    are_inherited(stage.lucks, parents_at(history, number), stage.places, before)
   }
 }
 
@@ -149,11 +160,9 @@ Generation<S: Owned + Copy + Shown> is Shown {
   fn text(self) -> Text { "{@sequence()}" }
 }
 
-// How many symbols before this one have the same parent, or in the start, how many are before it.
-internal spec fn Site.place(self) -> Int {
-  parents = parents_at(@generation.history, @generation.number)
-  children_before(@generation.tokens(), parents, parents.get(@index) else 0, @index)
-}
+// How many symbols were written before this one for the same parent, or given before it in the
+// start.
+internal spec fn Site.place(self) -> Int { @generation.stage().places.get(@index) else 0 }
 
 internal fn Site.luck(self) -> Luck { @generation.lucks()[@index] }
 

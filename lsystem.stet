@@ -3,10 +3,12 @@
 pub module
 
 import ./branching { Branching }
-import ./cutting
+import ./cutting { cut_keeps_the_lineage, is_cut }
 import ./draft
-import ./generation { Stage, has_lucks_of, is_lineage, one_more_stage }
-import ./luck { Luck, inherit }
+import ./generation {
+  Stage, has_fresh_places, has_lucks_of, is_lineage, one_more_stage, parents_at,
+}
+import ./luck { Luck, inherit, places_among }
 import ./rewriting
 import ./sequence
 import ./steps { cannot_fit, is_successor, is_rightly_refused }
@@ -42,11 +44,18 @@ pub fn Growth.new(take start: Sequence<S>, size_limit: Size, seed: Int = 0) -> G
     result.latest().number == 0 and identical(result.latest().sequence(), old start)
   }
 
+  claim if succeeds {
+    result.history[0].places == places_among(old start.tokens, parents_at(result.history, 0))
+  }
+
   if start.tokens.size > size_limit { fail TooLarge { size_limit } }
 
   // The start is like one answer, to a parent whose luck is the seed's.
-  lucks = inherit(start.tokens, List<Size>.filled(start.tokens.size, 0), [Luck.of_seed(seed)])
-  Growth { history: [Stage { branching: Branching(start), parents: [], lucks }], size_limit, seed }
+  parents = List<Size>.filled(start.tokens.size, 0)
+  lucks = inherit(start.tokens, parents, [Luck.of_seed(seed)])
+  spec places = places_among(start.tokens, parents)
+  first = Stage { branching: Branching(start), parents: [], lucks, places: proof_only(places) }
+  Growth { history: [first], size_limit, seed }
 }
 
 pub fn Growth.latest(self) -> Generation<S> {
@@ -100,6 +109,7 @@ pub fn Growth.step<S: Owned + Copy, E>(edit self, rules: fn(Site<S>) -> Rewrite<
     is_successor((old self).latest(), rules, @history[@history.size - 1])
   }
 
+  claim if succeeds { has_fresh_places(@history[@history.size - 1]) }
   claim if fails TooLarge(_) { cannot_fit(@latest(), rules, @size_limit) }
   claim if fails BadWeights(bad) { is_rightly_refused(@latest(), rules, bad) }
 
@@ -115,6 +125,19 @@ pub fn Growth.step<S: Owned + Copy, E>(edit self, rules: fn(Site<S>) -> Rewrite<
 // symbol that's left keeps its parent and its luck. If there's no symbol at `index`, nothing
 // changes.
 pub fn Growth.cut(edit self, index: Int) fails NoSymbol {
+  spec last = old @history.size - 1
+
+  claim fails == ((old self).latest().site(index) is none)
+  claim if fails NoSymbol(refusal) { refusal.index == index and identical(self, old self) }
+  claim @size_limit == old @size_limit and @seed == old @seed
+
+  // A cut adds no generation, and leaves the earlier ones as they were.
+  claim @history.size == old @history.size and identical(@history[..last], (old @history)[..last])
+  claim if succeeds { is_cut((old self).latest(), index, @history[last]) }
+
   rest = cutting.cut(@latest(), index)
+
+  // This is only here to make the proof quicker.
+  proof cut_keeps_the_lineage(@history, index, rest, @seed)
   @history[@history.size - 1] = rest
 }

@@ -85,13 +85,15 @@ pub fn inherit<S>(tokens: [Token<S>], parents: [Size], before: [Luck]) -> List<L
     every earlier in 0..index { parents[earlier] <= parent }
   }
 
-  claim result.size == tokens.size and are_inherited(result, tokens, parents, before)
+  spec places = places_among(tokens, parents)
+
+  claim result.size == tokens.size and are_inherited(result, parents, places, before)
 
   var lucks = List<Luck>(), place = 0
   lucks.reserve(tokens.size)
   for index, token in tokens {
     // The lucks so far are right, and `place` counts the symbols of the latest parent.
-    invariant lucks.size == index and are_inherited(lucks, tokens, parents, before)
+    invariant lucks.size == index and are_inherited(lucks, parents, places, before)
     invariant place
       == if index == 0 { 0 } else { children_before(tokens, parents, parents[index - 1], index) }
 
@@ -114,16 +116,17 @@ pub spec fn children_before<S>(tokens: [Token<S>], parents: [Size], parent: Int,
     + if tokens.get(end - 1) is some(:symbol(_)) and parents.get(end - 1) == parent { 1 } else { 0 }
 }
 
+// For each token, how many symbols before it have the same parent.
+pub spec fn places_among<S>(tokens: [Token<S>], parents: [Size]) -> [Int] {
+  range_list(0, parents.size).map(index => children_before(tokens, parents, parents[index], index))
+}
+
 // Whether each token's luck comes from just its parent's, and its place among that one's symbols.
-pub spec fn are_inherited<S>(
-  lucks: [Luck],
-  tokens: [Token<S>],
-  parents: [Size],
-  before: [Luck],
-) -> Bool {
-  lucks.size <= parents.size and every index, luck in lucks {
+pub spec fn are_inherited(lucks: [Luck], parents: [Size], places: [Int], before: [Luck]) -> Bool {
+  lucks.size <= parents.size and places.size == parents.size and every index, luck in lucks {
     spec parent = parents[index]
     parent < before.size
-      and luck == before[parent].child(children_before(tokens, parents, parent, index))
+      and Size.of(places[index]) is some(place)
+      and luck == before[parent].child(place)
   }
 }

@@ -1,14 +1,15 @@
 // This file is only here for the proofs, and users can't import it. A function that takes a closure
 // is proved for the closures that it's given, so these give it ones that could answer anything.
 
-part harms
+part harms, cut_harms
 
-import ./lsystem { BadWeights, Growth, Rewrite, Sequence, Site, TooLarge, Unbalanced }
+import ./cutting { only_the_limb_goes, spared, spared_lacks_the_limb }
+import ./lsystem { BadWeights, Growth, NoSymbol, Rewrite, Sequence, Site, TooLarge, Unbalanced }
 import ./paths { is_next_above, is_next_ahead, is_next_below, lies_below, stays_open }
 import ./sequence { Token, depth }
 import ./steps {
-  Entry, Fate, are_right_fates, is_cut_off, is_right_fate, overflow_is_final, overflows, pruned,
-  written,
+  Entry, Fate, are_right_fates, cannot_fit, have_answers_of, is_rightly_refused, is_cut_off,
+  is_right_fate, overflow_is_final, overflows, pruned, written,
 }
 
 pub data RuleFailed {}
@@ -63,11 +64,12 @@ pub fn print(
   unbalanced: Unbalanced,
   too_large: TooLarge,
   bad: BadWeights,
+  no_symbol: NoSymbol,
 ) -> Text {
   claim never panics
   claim terminates
 
-  "{growth.latest()} {unbalanced} {too_large} {bad}"
+  "{growth.latest()} {unbalanced} {too_large} {bad} {no_symbol}"
 }
 
 pub fn start_and_read(
@@ -83,6 +85,13 @@ pub fn start_and_read(
   _ = grown.generation(number)?.site(number)
   _ = grown.trial(number)
   _ = Growth.new(start, size_limit)
+}
+
+pub fn cut_anywhere(edit growth: Growth<Int>, index: Int) {
+  claim never panics
+  claim terminates
+
+  growth.cut(index)
 }
 
 // Any set of symbols may be the wanted ones.

@@ -4,7 +4,7 @@ part proofs/rewriting
 
 import random { Rng }
 import ./draft { Draft, TooLarge }
-import ./generation { Generation, Site, Stage, are_in_order, leads_back }
+import ./generation { Generation, Site, Stage, are_in_order, has_fresh_places, leads_back }
 import ./luck { are_inherited }
 import ./paths { is_branch_end }
 import ./sequence { Sequence, Token, depth }
@@ -44,9 +44,10 @@ pub fn successor<S: Owned + Copy, E>(
   claim if succeeds { are_in_order(result.parents, current.tokens().size) }
   claim if succeeds { result.lucks.size == result.branching.tokens().size }
   claim if succeeds {
-    are_inherited(result.lucks, result.branching.tokens(), result.parents, current.lucks())
+    are_inherited(result.lucks, result.parents, result.places, current.lucks())
   }
 
+  claim if succeeds { has_fresh_places(result) }
   claim if succeeds { is_successor(current, rules, result) }
   claim if fails TooLarge(_) { cannot_fit(current, rules, size_limit) }
   claim if fails BadWeights(bad) { is_rightly_refused(current, rules, bad) }

@@ -31,7 +31,7 @@ pub proof fn one_more_stage<S: Owned + Copy>(history: [Stage<S>], next: Stage<S>
   require leads_back(tokens, next.parents, last.branching.tokens())
   require are_in_order(next.parents, last.branching.tokens().size)
   require next.lucks.size == tokens.size,
-    are_inherited(next.lucks, tokens, next.parents, last.lucks)
+    are_inherited(next.lucks, next.parents, next.places, last.lucks)
 
   claim is_lineage(history + [next]) and has_lucks_of(history + [next], seed)
 }

@@ -75,13 +75,13 @@ proof fn skips_just_the_cut<S: Owned + Copy>(tokens: [Token<S>], fates: [Fate<S>
 }
 
 // Whether the entries are in the order of their parents, of which there are `count`.
-spec fn follow_parents<S>(entries: [Entry<S>], count: Int) -> Bool {
+pub spec fn follow_parents<S>(entries: [Entry<S>], count: Int) -> Bool {
   every index, entry in entries {
     entry.parent < count and every earlier in 0..index { entries[earlier].parent <= entry.parent }
   }
 }
 
-proof fn pruning_keeps_order<S>(entries: [Entry<S>], count: Int) {
+pub proof fn pruning_keeps_order<S>(entries: [Entry<S>], count: Int) {
   require follow_parents(entries, count)
   claim follow_parents(pruned(entries), count)
   decreases entries.size

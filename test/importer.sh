@@ -47,6 +47,15 @@ fn buds_at(growth: Growth<Part>, number: Int) -> Int? {
   (try first.descendants(number)).count(site => site.symbol is :bud(_))
 }
 
+fn prune(edit growth: Growth<Note>, index: Int) -> Bool {
+  claim never panics
+  claim result == ((old growth).latest().site(index) is not none)
+  claim growth.latest().number == (old growth).latest().number
+
+  growth.cut(index) catch _ { return false }
+  true
+}
+
 fn roll(site: Site<Note>) -> Int? {
   claim result is some(number) and 1 <= number <= 6
 
@@ -63,6 +72,8 @@ fn compose() {
     Console.print("{higher.size} {roll(site) else 0} {site.fraction(0)} {site.bell_curve(0)}")
     if higher.is_empty() { :keep } else { :cut_after(motif.join(motif)) }
   })
+
+  Console.print("{prune(edit growth, 0)}")
 }
 
 fn main() {

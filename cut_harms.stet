@@ -1,0 +1,116 @@
+// What a cut between steps must never do to a user's plant, in terms of the calls that users make.
+// Like proved.stet, this file is only here for the proofs.
+
+part of proved
+
+// A cut leaves the same symbols and brackets as a step that cuts that symbol and keeps the others.
+// Neither is refused.
+pub fn a_cut_leaves_what_a_step_would(
+  edit growth: Growth<Int>,
+  edit other: Growth<Int>,
+  cut: Size,
+) {
+  spec tokens = (old growth).latest().tokens()
+
+  proved require other.latest().tokens() == tokens and tokens.get(cut) is some(:symbol(_))
+  claim succeeds
+  claim growth.latest().tokens() == other.latest().tokens()
+
+  prove every fates: List<Fate<Int>> {
+    if are_right_fates(tokens, fates)
+        and have_answers_of(
+          other.latest(),
+          site => if site.index == cut { :cut } else { :keep },
+          fates,
+        ) {
+      identical(written(fates), spared(tokens, cut, fates.size))
+        and pruned(written(fates)).size <= tokens.size
+    }
+  } by {
+    only_the_limb_goes(tokens, cut, fates)
+  }
+
+  prove tokens.size <= other.size_limit
+  prove not cannot_fit(
+    other.latest(),
+    site => if site.index == cut { :cut } else { :keep },
+    other.size_limit,
+  )
+  prove every bad: BadWeights {
+    not is_rightly_refused(
+      other.latest(),
+      site => if site.index == cut { :cut } else { :keep },
+      bad,
+    )
+  }
+
+  growth.cut(cut)
+  other.step(site => if site.index == cut { :cut } else { :keep })
+}
+
+// Whether two sites have the same symbol, parent, place in their line of descent, and luck.
+pub spec fn is_unchanged(was: Site<Int>, now: Site<Int>) -> Bool {
+  now.symbol == was.symbol
+    and now.parent()?.index == was.parent()?.index
+    and now.place() == was.place()
+    and now.luck() == was.luck()
+}
+
+// Any symbol but the one that's cut, and those that stood on it, is still there as it was.
+pub fn the_rest_is_as_it_was(edit growth: Growth<Int>, cut: Size, index: Size) {
+  spec before = (old growth).latest()
+
+  proved require index != cut and not lies_below(before.tokens(), cut, index)
+  claim if before.site(index) is some(was) {
+    any at in 0..growth.latest().tokens().size {
+      growth.latest().site(at) is some(now) and is_unchanged(was, now)
+    }
+  }
+
+  spec tokens = before.tokens()
+  growth.cut(cut)
+  proof if tokens.get(index) is some(:symbol(symbol)) {
+    spared_has_the_rest(tokens, cut, tokens.size, index, symbol)
+    pruning_keeps_children(spared(tokens, cut, tokens.size), index, symbol)
+  }
+}
+
+// Each symbol that's left is one from outside the limb that was cut.
+pub fn nothing_of_the_limb_is_left(edit growth: Growth<Int>, cut: Size, at: Size) {
+  spec before = (old growth).latest()
+
+  claim if succeeds and growth.latest().site(at) is some(now) {
+    any index in 0..before.tokens().size {
+      before.site(index) is some(was)
+        and is_unchanged(was, now)
+        and index != cut
+        and not lies_below(before.tokens(), cut, index)
+    }
+  }
+
+  spec tokens = before.tokens()
+  growth.cut(cut)
+  proof spared_lacks_the_limb(tokens, cut, tokens.size)
+}
+
+// A cut adds no generation. A trial from an earlier one is just what it was, in every part of its
+// history, and a trial from the latest has the cut.
+pub fn a_cut_leaves_the_past_alone(edit growth: Growth<Int>, cut: Int, number: Int) {
+  spec latest = (old growth).latest().number
+
+  claim growth.latest().number == latest and identical(growth.trial(latest), growth)
+  claim if number != latest { identical(growth.trial(number), (old growth).trial(number)) }
+
+  growth.cut(cut)
+}
+
+// The rest of this file is only what those proofs need.
+
+proof fn spared_has_the_rest(tokens: [Token<Int>], cut: Int, count: Int, index: Int, symbol: Int) {
+  require 0 <= index < count <= tokens.size, tokens[index] == :symbol(symbol)
+  require index < cut or not stays_open(tokens, cut, index + 1)
+  claim has_child(spared(tokens, cut, count), index, symbol)
+  decreases count
+
+  if index < count - 1 { spared_has_the_rest(tokens, cut, count - 1, index, symbol) }
+}
