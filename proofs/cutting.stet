@@ -38,31 +38,6 @@ pub proof fn only_the_limb_goes<S: Owned + Copy>(tokens: [Token<S>], cut: Int, f
 
   pruning_never_lengthens(written(fates))
   prove every index, fate in fates { fate.cuts == (index == cut) }
-  prove every index, fate in fates {
-    if cut <= index and stays_open(tokens, cut, index + 1) {
-      fate.tokens.is_empty()
-    } else {
-      identical(fate.tokens, [tokens[index]])
-    }
-  }
-
-  spared_is_written(tokens, cut, fates)
-}
-
-proof fn spared_is_written<S: Owned + Copy>(tokens: [Token<S>], cut: Int, fates: [Fate<S>]) {
-  require fates.size <= tokens.size,
-    every index, fate in fates {
-      if cut <= index and stays_open(tokens, cut, index + 1) {
-        fate.tokens.is_empty()
-      } else {
-        identical(fate.tokens, [tokens[index]])
-      }
-    }
-
-  claim identical(written(fates), spared(tokens, cut, fates.size))
-  decreases fates.size
-
-  if fates.size > 0 { spared_is_written(tokens, cut, fates[..fates.size - 1]) }
 }
 
 proof fn pruning_never_lengthens<S>(entries: [Entry<S>]) {
