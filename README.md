@@ -147,19 +147,20 @@ trial, bud at 4: [stem(4), stem(1), stem(2), bud, bud, stem(4), bud, bud, stem(3
 - **Context.** The calls that look toward the root, toward the tips and ahead give exactly the nearest wanted symbols on those paths, in order, and never one in a sibling branch. paths.stet defines the paths.
 - **A step** writes exactly what your rules answer for each symbol, in order, less the empty branches. Every answer is about the generation before, so no rule sees what another wrote. Of a list of alternatives, it writes one whose weight is above 0. steps.stet defines a step.
 - **A cut** leaves nothing of the rest of its branch but the stump, and removes no other symbol. No grown generation has an empty branch.
+- **A cut between steps** leaves the same symbols and brackets as a step that cuts that symbol and keeps the others. The symbols that are left are just those outside the limb, and each has the parent and the luck that it had. It adds no generation, and changes no earlier one. It's refused exactly when there's no symbol at that position, and then changes nothing. What's said here of brackets, context, descendants and the limit still holds afterward.
 - **Parents.** Each symbol's parent is the one that was kept or replaced to make it, and only those of the start have none. `ancestors` follows the parents all the way to the start.
 - **Descendants.** A symbol's descendants in a later generation are exactly the symbols that have it among their `ancestors`, in order and once each. In its own generation it's just itself. The answer is none exactly when the generation is an earlier one, or hasn't been grown.
 - **Luck.** In growths of one seed, symbols with the same line of descent have the same luck and give the same numbers, whatever their values, the limits, or what was done to other limbs. That the picks follow that luck is only tested.
 - **Numbers.** A fraction is at least 0 and under 1. A whole number is within its bounds, and is none exactly when the lowest is above the highest.
-- **Trials.** There's one for each generation that has been grown, and no other. It's identical to the whole growth as it stood then, whatever steps have been taken since. It's a separate value, which Stet lets no step of another change.
+- **Trials.** There's one for each generation that has been grown, and no other. It's identical to the whole growth as it last stood at that generation, with the cuts made there, whatever steps or cuts have been made in later ones. It's a separate value, which Stet lets no step or cut of another change.
 - **The limit.** No generation is over it, and a step only fails with `TooLarge` if what has been written can't fit, whatever the remaining symbols become.
-- **History.** The start is kept as it's given. A step that fails changes nothing, and one that succeeds adds one generation and leaves the earlier ones alone. `latest`, `generation`, `site` and `sites` give what they say.
+- **History.** The start is kept as it's given, unless you cut it. A step that fails changes nothing, and one that succeeds adds one generation and leaves the earlier ones alone. `latest`, `generation`, `site` and `sites` give what they say.
 - **Weights.** A step never picks from a list that has a negative or NaN weight, or no finite total above 0, and it refuses no other list. `BadWeights` has the index of a symbol, and the whole of such a list, which your rules gave for it and didn't put under a weight of 0.
-- **No panics.** Building a sequence, printing, `Growth.new`, `step`, `trial`, `latest`, `generation`, `site`, `sites`, `parent`, `ancestors`, `descendants`, the three kinds of number and the context calls always end, and never panic, if that's true of the functions that you pass them.
+- **No panics.** Building a sequence, printing, `Growth.new`, `step`, `cut`, `trial`, `latest`, `generation`, `site`, `sites`, `parent`, `ancestors`, `descendants`, the three kinds of number and the context calls always end, and never panic, if that's true of the functions that you pass them.
 
 Where the proofs stop:
 
-- The package is generic, so they're checked for symbols of Int, under rules that may give any answer (proved.stet and harms.stet). The claims on the package's own functions are also checked for the demo's symbols, as far as it uses them.
+- The package is generic, so they're checked for symbols of Int, under rules that may give any answer (proved.stet, harms.stet and cut_harms.stet). The claims on the package's own functions are also checked for the demo's symbols, as far as it uses them.
 - What's said of your rules' answers, or of which symbols you want, only covers functions that change nothing and use no port.
 - What's said of `TooLarge` and `BadWeights` is about the step's own refusals, and not those that your rules fail with.
 - They don't say which alternative is picked. So where there are alternatives, `TooLarge` is only proved to mean that some of the possible picks wouldn't fit.
@@ -172,13 +173,14 @@ Where the proofs stop:
 - That only the alternatives that are picked count toward the limit.
 - That picking an alternative whose own list is bad refuses the step, and doesn't pick another.
 - That a seed repeats, that each of its bits matters, and that the luck doesn't repeat in 300 generations. One seed's picks and numbers are recorded, and they only use the parts of `random` and `splitmix` that are promised to stay the same from one release of Stet to the next. The bell curve also uses `ln` and `cos`, so its last digits could change.
-- That a trial regrows what the original grew, and that a limb picks the same when another is cut, for 200 seeds. That each level of nesting is picked independently.
+- That a trial regrows what the original grew, and that a limb picks the same when another is cut, in a step or between two, for 200 seeds. That each level of nesting is picked independently.
 - That fractions and whole numbers are evenly spread, up to the range of all the Ints, and that the bell curve has its shape, by samples of 100,000. That it's finite, at the extreme draws.
 - That different symbols, labels, kinds, seeds and picks are unrelated, by comparing them in pairs. A luck has 64 bits, so two lines of descent may share one by chance, which first becomes likely among billions of symbols.
 - That the rules are asked once about each symbol, in order, and not about what's cut off. That a rule's own failure reaches you, and that rules which keep a count work too.
 - How sequences and failures print, and the numbers in `Unbalanced` and `TooLarge`.
 - That a program which imports the package can prove it for its own symbols and rules (test/importer.sh tries two kinds).
-- Size: test/large.stet grows a generation of 4 million tokens and 2,000 generations of a filament, picks through alternatives nested a million deep, finds the descendants of each of a million symbols, and takes 5,000 steps on 1,000 symbols that each pick and ask for a number, in about two seconds in all.
+- Size: test/large.stet grows a generation of 4 million tokens and 2,000 generations of a filament, picks through alternatives nested a million deep, finds the descendants of each of a million symbols, takes 5,000 steps on 1,000 symbols that each pick and ask for a number, and makes 1,000 cuts after 2,000 steps, in about two seconds in all.
+- That a cut's time doesn't grow with the history: test/large.stet also cuts after each of 200,000 steps.
 - That the two programs on this page print what it shows (test/readme.sh).
 
-Context, steps, alternatives, parents, descendants and lines of descent are also compared with a slow model on real trees (tests/model.tests), which would catch a mistake in the definitions that the proofs use.
+Context, steps, cuts, alternatives, parents, descendants and lines of descent are also compared with a slow model on real trees (tests/model.tests), which would catch a mistake in the definitions that the proofs use.
