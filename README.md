@@ -144,18 +144,18 @@ trial, bud at 4: [stem(4), stem(1), stem(2), bud, bud, stem(4), bud, bud, stem(3
 ## What's proved
 
 - **Brackets** are balanced in every sequence and every generation. `Sequence`, `then`, `branch`, `join` and `graft` put symbols where they say.
-- **Context.** The calls that look toward the root, toward the tips and ahead give exactly the nearest wanted symbols on those paths, in order, and never one in a sibling branch. paths.stet defines the paths.
+- **Context.** The calls that look toward the root, toward the tips and ahead give exactly the nearest wanted symbols on those paths, and never one in a sibling branch. paths.stet defines the paths. The tips come in order, which is proved for `toward_tips_where` and only tested for `toward_tips`.
 - **A step** writes exactly what your rules answer for each symbol, in order, less the empty branches. Every answer is about the generation before, so no rule sees what another wrote. Of a list of alternatives, it writes one whose weight is above 0. steps.stet defines a step.
-- **A cut** leaves nothing of the rest of its branch but the stump, and removes no other symbol. No grown generation has an empty branch.
+- **A rule's cut** leaves nothing of the rest of its branch but the stump, and removes no other symbol. No grown generation has an empty branch.
 - **A cut between steps** leaves the same symbols and brackets as a step that cuts that symbol and keeps the others. The symbols that are left are just those outside the limb, and each has the parent and the luck that it had. It adds no generation, and changes no earlier one. It's refused exactly when there's no symbol at that position, and then changes nothing. What's said here of brackets, context, descendants and the limit still holds afterward.
 - **Parents.** Each symbol's parent is the one that was kept or replaced to make it, and only those of the start have none. `ancestors` follows the parents all the way to the start.
 - **Descendants.** A symbol's descendants in a later generation are exactly the symbols that have it among their `ancestors`, in order and once each. In its own generation it's just itself. The answer is none exactly when the generation is an earlier one, or hasn't been grown.
-- **Luck.** In growths of one seed, symbols with the same line of descent have the same luck and give the same numbers, whatever their values, the limits, or what was done to other limbs. That the picks follow that luck is only tested.
+- **Luck.** In growths of one seed, symbols with the same line of descent have the same luck and give the same numbers, whatever their values, the limits, or what was done to other limbs.
 - **Numbers.** A fraction is at least 0 and under 1. A whole number is within its bounds, and is none exactly when the lowest is above the highest.
-- **Trials.** There's one for each generation that has been grown, and no other. It's identical to the whole growth as it last stood at that generation, with the cuts made there, whatever steps or cuts have been made in later ones. It's a separate value, which Stet lets no step or cut of another change.
-- **The limit.** No generation is over it, and a step only fails with `TooLarge` if what has been written can't fit, whatever the remaining symbols become.
+- **Trials.** There's one for each generation that has been grown, and no other. It's an exact copy of the growth up to that generation, with the cuts made in it, whatever happened in later ones. Stepping or cutting a trial never changes the original, or the other way around.
+- **The limit.** No generation is over it, and a step only fails with `TooLarge` if the new generation wouldn't fit.
 - **History.** The start is kept as it's given, unless you cut it. A step that fails changes nothing, and one that succeeds adds one generation and leaves the earlier ones alone. `latest`, `generation`, `site` and `sites` give what they say.
-- **Weights.** A step never picks from a list that has a negative or NaN weight, or no finite total above 0, and it refuses no other list. `BadWeights` has the index of a symbol, and the whole of such a list, which your rules gave for it and didn't put under a weight of 0.
+- **Weights.** A step never picks from a list that has a negative or NaN weight, or no finite total above 0, and it refuses no other list. `BadWeights` has a symbol's index, and the whole of a bad list that your rules gave for it. A list inside an alternative of weight 0 is never the cause.
 - **No panics.** Building a sequence, printing, `Growth.new`, `step`, `cut`, `trial`, `latest`, `generation`, `site`, `sites`, `parent`, `ancestors`, `descendants`, the three kinds of number and the context calls always end, and never panic, if that's true of the functions that you pass them.
 
 Where the proofs stop:
@@ -163,8 +163,8 @@ Where the proofs stop:
 - The package is generic, so they're checked for symbols of Int, under rules that may give any answer (proved.stet, harms.stet and cut_harms.stet). The claims on the package's own functions are also checked for the demo's symbols, as far as it uses them.
 - What's said of your rules' answers, or of which symbols you want, only covers functions that change nothing and use no port.
 - What's said of `TooLarge` and `BadWeights` is about the step's own refusals, and not those that your rules fail with.
-- They don't say which alternative is picked. So where there are alternatives, `TooLarge` is only proved to mean that some of the possible picks wouldn't fit.
-- Any call can still run out of memory.
+- They don't say which alternative is picked, so it's only tested that picks follow a symbol's luck. Where there are alternatives, `TooLarge` and `BadWeights` are only proved to be right for some possible picks, which may not be the ones that were made.
+- They don't say how long a call takes, and any call can still run out of memory.
 - They assume what std and `random` claim.
 
 ## What's only tested
