@@ -41,3 +41,24 @@ These are documented, so they aren't counted as bugs.
 - **The size limit doesn't bound memory,** since every generation is kept. 5,000 steps on 1,000 Ints took 220 MB. README.md's figure for history is also a little low at some sizes: 1,025 symbols took 51 bytes each, where 1,024 took 44, which is some 7 KB more for each generation and not "a few hundred bytes".
 
 The owner has already settled the other named gaps: the time of the `_where` calls, related whole numbers under one label, and a rule's own `TooLarge`. For that last one, the compiler refuses a `catch TooLarge` on a step whose rules can fail with it too.
+
+## 2027-01-06, at 43f13e1
+
+This second review looked where the first didn't, and found no new bug. The code hasn't changed since, so the two above are still open.
+
+### What was tried
+- A separate model in Python, on 3,000 random histories that mix steps, weighted picks, stumps, cuts, refusals and trials of trials, with Text symbols and the extreme seeds. Every generation's tokens, context, parents, ancestors, descendants, fractions and whole numbers agreed. Four steps were both too large and had bad weights further on. They failed with `TooLarge`, which README.md allows.
+- Luck against known answers: how often a critical branching process survives, over 8 million seeds, and the spread of 20,000 random walks. No two of a tree's 4 million symbols shared a number, and seeds drawn from its symbols repeated none.
+- Misuse by an importer: forging or editing a sequence's brackets, changing the limit, and keeping a site or a generation across a cut or a step. The compiler refuses each.
+- A released program with rules stored in a record, filters that count or draw, symbols that are growths themselves, and 100 trials through `tasks.map`.
+- One answer, nested a million deep, that's given for several symbols. Building, printing and restarting from a million tokens.
+- The demo with 2,000 more seeds. Each picture was well-formed and had blossom, and no leaf or blossom was centered outside the frame.
+- `stet prove deps` in an importer, `stet publish`, and building an importer for Python and JavaScript. Those two builds weren't run.
+
+### For the owner to decide
+None of these breaks a stated rule.
+- **Brackets typed as symbols look just like real ones.** Textbooks write L-systems as strings, and `Sequence("F[+F]G".char_list())` prints as `F [ + F ] G`, though it has no branch. G then stands on `]`, and a cut at 3 leaves `F [ +`, with no warning. `from_tokens` is the right call. Should README.md show how to read such a string?
+- **Each trial copies the whole history.** After 2,000 steps on 1,000 symbols, which took 0.08 s, trying each of the 1,000 cuts in a trial of its own and stepping once took 23 s. README.md says that it's a copy, but not what that costs. Is trying every cut of an old tree a use that has to be fast?
+- **Building from the tip toward the root is quadratic.** `tree = Sequence([i]).graft(tree)` took 0.05 s for 10,000 levels, 1.1 s for 40,000 and 38 s for 160,000. Adding as many branches along one axis took under 0.01 s.
+- **A published package can't spare its users the proofs.** `stet publish` passes, after several minutes. But it warns that a claim of `Growth.step` isn't proved for every importer, since the search reaches its limit, and that most other claims depend on it. So each program proves again the ones that it relies on, which took about 30 s in the release above.
+- **An importer can't export the package's failures to Python.** An `export fn` that lists `TooLarge | BadWeights | NoSymbol` is refused there, as failing with a type "that's in a private module". It builds once it catches them, and builds for JavaScript as it is.
