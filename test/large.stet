@@ -133,6 +133,65 @@ fn cut_every_winter(years: Int) {
   check(Clock.monotonic() - began < 10s, "the years of pruning took under 10 seconds")
 }
 
+type Floral = bud(Int) | stem | leaf | flower
+
+// These are the rules of the README's first example.
+fn blossom(site: Site<Floral>) -> Rewrite<Floral> {
+  match site.symbol {
+    :bud(vigor) if vigor > 0 =>
+      :replace(Sequence<Floral>([:stem]).branch([:leaf]).then([:bud(vigor - 1)]))
+    :bud(_) => :one_of([(3.0, :replace(Sequence([:flower]))), (1.0, :cut)])
+    :leaf if site.toward_root()?.ahead()?.symbol == :flower => :cut
+    else => :keep
+  }
+}
+
+// Returns a symbol with `count` side branches on it.
+fn whorl<S: Owned + Copy>(base: S, side: S, count: Size) -> Sequence<S> {
+  var sequence = Sequence<S>([base])
+  for _ in 0..count { sequence = sequence.branch([side]) }
+  sequence
+}
+
+// Each leaf asks what's ahead of the one stem that they all stand on.
+fn grow_flower_heads(leaves: Size) {
+  began = Clock.monotonic()
+  head = whorl<Floral>(:stem, :leaf, leaves)
+
+  var budding = Growth.new(head.then([:bud(1)]), size_limit: 2_000_000)
+  budding.step(blossom)
+  check(
+    budding.latest().sequence() == head.then([:stem]).branch([:leaf]).then([:bud(0)]),
+    "the leaves stayed below a bud",
+  )
+
+  var flowering = Growth.new(head.then([:flower]), size_limit: 2_000_000)
+  flowering.step(blossom)
+  check("{flowering.latest()}" == "stem flower", "the leaves fell below a flower")
+
+  var bare = Growth.new(head, size_limit: 2_000_000)
+  bare.step(blossom)
+  check(bare.latest().sequence() == head, "the leaves stayed with nothing ahead")
+  check(Clock.monotonic() - began < 10s, "the three flower heads took under 10 seconds")
+}
+
+// Each L looks past a T that stands between two whorls.
+fn look_past_whorls(leaves: Size) {
+  began = Clock.monotonic()
+  start = whorl('S', 'L', leaves).join(whorl('T', 'L', leaves)).then(['F'])
+  var growth = Growth.new(start, size_limit: 2_000_000), found = 0
+  growth.step(site => {
+    if site.symbol == 'L' and site.toward_root()?.ahead_where(next => next != 'T')?.symbol == 'F' {
+      found += 1
+    }
+
+    :keep
+  })
+
+  check(found == 2 * leaves, "every L found the F")
+  check(Clock.monotonic() - began < 10s, "looking past the T took under 10 seconds")
+}
+
 fn main() {
   grow_wide(20)
   grow_long(2000)
@@ -141,4 +200,6 @@ fn main() {
   grow_old(count: 1000, steps: 5000)
   cut_old(count: 1000, steps: 2000)
   cut_every_winter(200_000)
+  grow_flower_heads(leaves: 250_000)
+  look_past_whorls(leaves: 125_000)
 }
