@@ -192,6 +192,26 @@ fn look_past_whorls(leaves: Size) {
   check(Clock.monotonic() - began < 10s, "looking past the T took under 10 seconds")
 }
 
+// The proofs bound the work by all the turns of a generation, so here the side branches have some.
+fn pass_any_side_branches(count: Size) {
+  began = Clock.monotonic()
+  turn = Sequence(['+'])
+  for side in [turn, turn.then(['L']), Sequence<Char>([]).graft(turn), whorl('+', '+', 3)] {
+    var node = Sequence(['S'])
+    for _ in 0..count { node = node.graft(side) }
+
+    // The same axis is a side branch too, where it has nothing after its last turn.
+    axis = node.join(turn).join(node).join(turn)
+    growth = Growth.new(axis.graft(axis).then(['F']), size_limit: 50 * count)
+    stems = growth.latest().sites().filter(site => site.symbol == 'S')
+    for _ in 0..count {
+      found = stems.map(stem => stem.ahead_where(next => next != '+')?.symbol else '-')
+      check(found == ['S', 'F', 'S', '-'], "each stem found what's ahead of it")
+      check(Clock.monotonic() - began < 10s, "passing the side branches took under 10 seconds")
+    }
+  }
+}
+
 fn main() {
   grow_wide(20)
   grow_long(2000)
@@ -200,6 +220,7 @@ fn main() {
   grow_old(count: 1000, steps: 5000)
   cut_old(count: 1000, steps: 2000)
   cut_every_winter(200_000)
+  pass_any_side_branches(50_000)
   grow_flower_heads(leaves: 250_000)
   look_past_whorls(leaves: 125_000)
 }
