@@ -25,6 +25,7 @@ None.
 - A cut at a bracket, or outside the generation, fails with `NoSymbol`, which has the position that I gave.
 - A cut between steps takes time in proportion to the latest generation, however long the history is.
 - "Parent" means ancestry: the symbol of the generation before. The neighbor toward the root is `toward_root`.
+- Asking what's ahead takes no longer for the side branches on the way, also when I look past symbols. That may add at most 8 bytes to the history for each symbol or bracket, and mustn't make a step on an ordinary tree noticeably slower.
 - Looking past symbols with a `_where` call costs time for each. If every symbol looks past a long run, a step's time grows with the square of that run.
 - A rule's own failure reaches me unwrapped.
 - A step drops the brackets of every branch that has no symbols, whether it was cut, erased or written that way by a rule. The starting sequence is kept as it's given until it's cut. By rule 11, a cut drops all of its empty branches, even those far from the cut.

@@ -69,7 +69,7 @@ A branch with no symbols left loses its brackets. A step fails, and changes noth
 | `toward_tips()` | The symbols that stand on it | B, D, E | an empty list |
 | `ahead()` | The next on its own axis | E | none |
 
-Each gives sites, so a rule can look further by calling again. Each also has a form that looks past symbols such as turns, as in `toward_root_where(part => part is not :turn(_))`, and takes time for each symbol that it passes.
+Each gives sites, so a rule can look further by calling again. Each also has a form that looks past symbols such as turns, as in `toward_root_where(part => part is not :turn(_))`, and takes time for each symbol that it looks past. Side branches on the way add no time to looking ahead. `toward_tips()` enters each of them, so it's slow if thousands of leaves all ask it of one stem.
 
 **Read the result** from `growth.latest()` or `growth.generation(number)`, where 0 is the start. A generation has `tokens()` to draw or play, `sites()` and `site(index)`. A site's `parent()` is the symbol of the generation before that it came from, and `ancestors()` goes back to the start. `descendants(number)` gives the symbols of that generation that came from it, in order, by two binary searches for each generation on the way. In its own generation that's itself, and the list is empty if its line has died out. It's none for an earlier generation, or one that hasn't been grown.
 
@@ -145,6 +145,7 @@ trial, bud at 4: [stem(4), stem(1), stem(2), bud, bud, stem(4), bud, bud, stem(3
 
 - **Brackets** are balanced in every sequence and every generation. `Sequence`, `then`, `branch`, `join` and `graft` put symbols where they say.
 - **Context.** The calls that look toward the root, toward the tips and ahead give exactly the nearest wanted symbols on those paths, and never one in a sibling branch. paths.stet defines the paths. The tips come in order, which is proved for `toward_tips_where` and only tested for `toward_tips`.
+- **Looking ahead** takes a fixed amount of work, however many side branches are on the way. Looking past a kind of symbol adds at most one unit of work for each symbol of that kind in the generation.
 - **A step** writes exactly what your rules answer for each symbol, in order, less the empty branches. Every answer is about the generation before, so no rule sees what another wrote. Of a list of alternatives, it writes one whose weight is above 0. steps.stet defines a step.
 - **A rule's cut** leaves nothing of the rest of its branch but the stump, and removes no other symbol. No grown generation has an empty branch.
 - **A cut between steps** leaves the same symbols and brackets as a step that cuts that symbol and keeps the others. The symbols that are left are just those outside the limb, and each has the parent and the luck that it had. It adds no generation, and changes no earlier one. It's refused exactly when there's no symbol at that position, and then changes nothing. What's said here of brackets, context, descendants and the limit still holds afterward.
@@ -164,7 +165,7 @@ Where the proofs stop:
 - What's said of your rules' answers, or of which symbols you want, only covers functions that change nothing and use no port.
 - What's said of `TooLarge` and `BadWeights` is about the step's own refusals, and not those that your rules fail with.
 - They don't say which alternative is picked, so it's only tested that picks follow a symbol's luck. Where there are alternatives, `TooLarge` and `BadWeights` are only proved to be right for some possible picks, which may not be the ones that were made.
-- They don't say how long a call takes, and any call can still run out of memory.
+- Apart from the work of looking ahead, they don't say how long a call takes, and any call can still run out of memory.
 - They assume what std and `random` claim.
 
 ## What's only tested
@@ -179,7 +180,8 @@ Where the proofs stop:
 - That the rules are asked once about each symbol, in order, and not about what's cut off. That a rule's own failure reaches you, and that rules which keep a count work too.
 - How sequences and failures print, and the numbers in `Unbalanced` and `TooLarge`.
 - That a program which imports the package can prove it for its own symbols and rules (test/importer.sh tries two kinds).
-- Size: test/large.stet grows a generation of 4 million tokens and 2,000 generations of a filament, picks through alternatives nested a million deep, finds the descendants of each of a million symbols, takes 5,000 steps on 1,000 symbols that each pick and ask for a number, and makes 1,000 cuts after 2,000 steps, in about two seconds in all.
+- Size: test/large.stet grows a generation of 4 million tokens and 2,000 generations of a filament, picks through alternatives nested a million deep, finds the descendants of each of a million symbols, takes 5,000 steps on 1,000 symbols that each pick and ask for a number, and makes 1,000 cuts after 2,000 steps, in a few seconds in all.
+- That the symbols in side branches add no time to `ahead_where`, even if they're of a kind that it looks past. test/large.stet tries several shapes, and steps on flower heads of 250,000 leaves.
 - That a cut's time doesn't grow with the history: test/large.stet also cuts after each of 200,000 steps.
 - That the two programs on this page print what it shows (test/readme.sh).
 

@@ -3,6 +3,7 @@
 
 import ./paths {
   is_branch_end, is_next_above, is_next_ahead, is_next_below, is_wanted_at, lies_below, shares_axis,
+  stays_open,
 }
 import ./sequence { Sequence, Token, depth, is_balanced }
 
@@ -13,15 +14,15 @@ pub type Branching<S: Owned + Copy> {
   // For each token, the index of its neighbor toward the root, or `no_symbol`.
   below: List<Int>,
 
-  // For each token, and for the end, the index of the bracket that closes the branch it's in. On
-  // the main axis, that's the number of tokens. An opening bracket counts as outside its own
-  // branch.
-  ends: List<Size>,
+  // For each token, and for the end, where a walk toward the tips can skip to. From an opening
+  // bracket, that's just past its branch and any that directly follow. From anywhere else, it's the
+  // bracket that closes the branch, or on the main axis, the number of tokens.
+  skips: List<Size>,
 }
   claim @below.size == @sequence.tokens.size
   claim every index, below in @below { is_nearest_below(@sequence.tokens, below, index) }
-  claim @ends.size == @sequence.tokens.size + 1
-  claim every index, end in @ends { is_branch_end(@sequence.tokens, index, end) }
+  claim @skips.size == @sequence.tokens.size + 1
+  claim every index, skip in @skips { is_skip(@sequence.tokens, index, skip) }
 
 const no_symbol = -1
 
@@ -29,8 +30,8 @@ pub fn Branching.new(take sequence: Sequence<S>) -> Branching<S> {
   claim identical(result.sequence, old sequence)
 
   below = link_to_root(sequence.tokens)
-  ends = find_ends(sequence.tokens)
-  Branching { sequence, below, ends }
+  skips = find_skips(sequence.tokens)
+  Branching { sequence, below, skips }
 }
 
 fn link_to_root<S>(tokens: [Token<S>]) -> List<Int> {
@@ -56,34 +57,42 @@ fn link_to_root<S>(tokens: [Token<S>]) -> List<Int> {
   below
 }
 
-fn find_ends<S>(tokens: [Token<S>]) -> List<Size> {
+fn find_skips<S>(tokens: [Token<S>]) -> List<Size> {
   proved require is_balanced(tokens)
   claim result.size == tokens.size + 1
-  claim every index, end in result { is_branch_end(tokens, index, end) }
+  claim every index, skip in result { is_skip(tokens, index, skip) }
 
-  var ends = List<Size>.filled(tokens.size + 1, tokens.size)
+  var skips = List<Size>.filled(tokens.size + 1, tokens.size)
   for index in reverse 0..tokens.size {
     // Users' programs need this to prove that a cut never panics.
-    invariant ends.size == tokens.size + 1
-      and every at in index..=tokens.size { is_branch_end(tokens, at, ends[at]) }
+    invariant skips.size == tokens.size + 1
+      and every at in index..=tokens.size { is_skip(tokens, at, skips[at]) }
 
-    ends[index] = match tokens[index] {
-      :symbol(_) => ends[index + 1]
-      :open => ends[ends[index + 1] + 1]
+    end = skips[past_branches(tokens, skips, index + 1)]
+    prove is_branch_end(tokens, index + 1, end)
+    skips[index] = match tokens[index] {
+      :symbol(_) => end
+      :open => past_branches(tokens, skips, end + 1)
       :close => index
     }
   }
 
-  ends
+  skips
+}
+
+// Returns the first index from `index` on that isn't in a side branch of its axis.
+fn past_branches<S>(tokens: [Token<S>], skips: [Size], index: Size) -> Size {
+  if tokens.get(index) is some(:open) { skips[index] } else { index }
 }
 
 pub fn Branching.tokens(self) -> [Token<S>] { @sequence.tokens }
 
-// Returns the index just after the last token in the branch that `index` is in.
+// Returns the index just after the last token in the branch of the symbol at `index`.
 pub fn Branching.branch_end(self, index: Size) -> Size {
+  proved require @tokens().get(index) is some(:symbol(_))
   claim is_branch_end(@tokens(), index, result)
 
-  @ends[index]
+  @skips[index]
 }
 
 // Returns the index of the nearest wanted symbol on the path from `index` to the root.
@@ -116,22 +125,22 @@ pub fn Branching.toward_tips(self, index: Size, is_wanted: fn(S) -> Bool) -> Lis
   }
 
   var found = List<Size>(), at = index + 1
-  while at < @ends[index] {
-    invariant index < at <= @ends[index]
+  while at < @skips[index] {
+    invariant index < at <= @skips[index]
     invariant every tip: Size {
       found.has(tip) == (tip < at and is_next_above(@tokens(), index, tip, is_wanted))
     }
 
     invariant every other in index + 1..at {
-      if is_wanted_at(@tokens(), other, is_wanted) { @ends[other] <= at }
+      if is_wanted_at(@tokens(), other, is_wanted) { @skips[other] <= at }
     }
 
     if @tokens()[at] is :symbol(symbol) and is_wanted(symbol) {
       // No wanted symbol is in the way of this one, and it's in the way of the rest of its branch.
-      proof only_the_first_is_next(@tokens(), @ends, index, at, is_wanted)
+      proof only_the_first_is_next(@tokens(), @skips, index, at, is_wanted)
 
       found.push(at)
-      at = @ends[at]
+      at = @skips[at]
     } else {
       at += 1
     }
@@ -147,18 +156,38 @@ pub fn Branching.ahead(self, index: Size, is_wanted: fn(S) -> Bool) -> Size? {
     (result is some(found) and found == upper) == is_next_ahead(@tokens(), index, upper, is_wanted)
   }
 
-  var at = index + 1
-  while at < @ends[index] {
-    invariant index < at <= @ends[index] and depth(@tokens(), at) == depth(@tokens(), index)
+  var at = past_branches(@tokens(), @skips, index + 1)
+  while @tokens().get(at) is some(:symbol(symbol)) {
+    invariant shares_axis(@tokens(), index, at) and @tokens().get(at) is not some(:open)
     invariant every other in index + 1..at {
       not (shares_axis(@tokens(), index, other) and is_wanted_at(@tokens(), other, is_wanted))
     }
 
-    if @tokens()[at] is :symbol(symbol) and is_wanted(symbol) { return at }
-    at = if @tokens()[at] is :open { @ends[at + 1] + 1 } else { at + 1 }
+    decreases @tokens().size - at
+
+    if is_wanted(symbol) { return at }
+    at = past_branches(@tokens(), @skips, at + 1)
   }
 
   none
+}
+
+spec fn is_skip<S>(tokens: [Token<S>], index: Int, skip: Int) -> Bool {
+  if tokens.get(index) is some(:open) {
+    is_past_branches(tokens, index, skip)
+  } else {
+    is_branch_end(tokens, index, skip)
+  }
+}
+
+// Whether only side branches lie between `start` and `end`, and no other begins there.
+spec fn is_past_branches<S>(tokens: [Token<S>], start: Int, end: Int) -> Bool {
+  stays_open(tokens, start, end)
+    and depth(tokens, end) == depth(tokens, start)
+    and tokens.get(end) is not some(:open)
+    and every at in start..end {
+      depth(tokens, at) > depth(tokens, start) or tokens[at] is :open
+    }
 }
 
 spec fn is_nearest_below<S>(tokens: [Token<S>], link: Int, index: Int) -> Bool {
@@ -178,30 +207,29 @@ spec fn is_fork<S>(tokens: [Token<S>], level: Int, fork: Int, index: Int) -> Boo
 // short.
 proof fn only_the_first_is_next<S>(
   tokens: [Token<S>],
-  ends: [Size],
+  skips: [Size],
   lower: Int,
   first: Int,
   is_wanted: fn(S) -> Bool,
 ) {
-  require ends.size == tokens.size + 1,
-    every index, end in ends { is_branch_end(tokens, index, end) }
+  require skips.size == tokens.size + 1, every index, skip in skips { is_skip(tokens, index, skip) }
   require lies_below(tokens, lower, first), is_wanted_at(tokens, first, is_wanted)
   require every other in lower + 1..first {
-    if is_wanted_at(tokens, other, is_wanted) { ends[other] <= first }
+    if is_wanted_at(tokens, other, is_wanted) { skips[other] <= first }
   }
 
   claim is_next_above(tokens, lower, first, is_wanted)
-  claim every beyond in first + 1..ends[first] {
+  claim every beyond in first + 1..skips[first] {
     not is_next_above(tokens, lower, beyond, is_wanted)
   }
 
   // The branch of each earlier wanted symbol has closed.
   prove every other in lower + 1..first {
     if is_wanted_at(tokens, other, is_wanted) {
-      ends[other] < first and depth(tokens, ends[other] + 1) < depth(tokens, other)
+      skips[other] < first and depth(tokens, skips[other] + 1) < depth(tokens, other)
     }
   }
 
   // The way to anything later in this branch passes through `first`.
-  prove every beyond in first + 1..ends[first] { lies_below(tokens, first, beyond) }
+  prove every beyond in first + 1..skips[first] { lies_below(tokens, first, beyond) }
 }

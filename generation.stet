@@ -123,8 +123,6 @@ pub fn Generation.site(self, index: Int) -> Site<S>? {
   Site { generation: self, index, symbol }
 }
 
-internal fn Generation.branch_end(self, index: Size) -> Size { @branching().branch_end(index) }
-
 // Returns the site at an index that a link gave.
 fn Generation.linked_site(self, index: Size) -> Site<S> {
   @site(index) else panic("a link leads to a symbol")
@@ -163,6 +161,8 @@ Generation<S: Owned + Copy + Shown> is Shown {
 // How many symbols were written before this one for the same parent, or given before it in the
 // start.
 internal spec fn Site.place(self) -> Int { @generation.stage().places.get(@index) else 0 }
+
+internal fn Site.branch_end(self) -> Size { @generation.branching().branch_end(@index) }
 
 internal fn Site.luck(self) -> Luck { @generation.lucks()[@index] }
 
@@ -302,7 +302,8 @@ pub fn Site.toward_tips(self) -> List<Site<S>> { @toward_tips_where(_ => true) }
 pub fn Site.ahead(self) -> Site<S>? { @ahead_where(_ => true) }
 
 // The next three look past the symbols that aren't wanted, such as turns, as if they weren't there.
-// Each takes time in proportion to how many it looks past.
+// Each takes time in proportion to how many it looks past. Side branches only add time to
+// `toward_tips_where`, which has to enter them.
 
 // Returns the nearest wanted symbol on the path to the root.
 pub fn Site.toward_root_where(self, is_wanted: fn(S) -> Bool) -> Site<S>? {

@@ -174,9 +174,5 @@ fn apply<S: Owned + Copy>(rewrite: Rewrite<S>, site: Site<S>, edit next: Draft<S
     :one_of(_) => never
   }
 
-  if rewrite is :cut | :cut_after(_) {
-    site.generation.branch_end(site.index)
-  } else {
-    site.index + 1
-  }
+  if rewrite is :cut | :cut_after(_) { site.branch_end() } else { site.index + 1 }
 }
