@@ -61,6 +61,17 @@ test "a cut drops all the empty branches of the start, unless it's refused" {
   expect growth.latest().sites().all(site => site.parent() is none)
 }
 
+test "positions that were noted in the start can be cut from the highest down" {
+  given = parse("S[]ABCD")
+  var growth = Growth.new(given, size_limit: 1000)
+  noted = growth.latest().sites().filter(site => site.symbol is 'A' | 'D').map(site => site.index)
+  growth.cut(noted[1])
+  expect spell(growth.latest()) == "SABC"
+  growth.cut(noted[0])
+  expect spell(growth.latest()) == "S"
+  expect noted == [1, 4] and "{given}" == "S [ ] A B C D"
+}
+
 fn lengthen(site: Site<Char>) -> Rewrite<Char> { replacing(site, 'B', "DE") }
 
 // Returns the positions in generation 1 of what came from an index of the start.
