@@ -5,9 +5,9 @@ import ./paths {
   is_branch_end, is_next_above, is_next_ahead, is_next_below, is_wanted_at, lies_below, shares_axis,
   stays_open,
 }
-import ./sequence { Sequence, Token, depth, is_balanced }
+import ./sequence { Sequence, Token, depth, has_no_empty_branch, is_balanced }
 
-// A sequence with the links of its branch structure.
+// A generation's sequence, with the links of its branch structure.
 pub type Branching<S: Owned + Copy> {
   pub readonly sequence: Sequence<S>,
 
@@ -19,6 +19,7 @@ pub type Branching<S: Owned + Copy> {
   // bracket that closes the branch, or on the main axis, the number of tokens.
   skips: List<Size>,
 }
+  claim has_no_empty_branch(@sequence.tokens)
   claim @below.size == @sequence.tokens.size
   claim every index, below in @below { is_nearest_below(@sequence.tokens, below, index) }
   claim @skips.size == @sequence.tokens.size + 1
@@ -27,6 +28,7 @@ pub type Branching<S: Owned + Copy> {
 const no_symbol = -1
 
 pub fn Branching.new(take sequence: Sequence<S>) -> Branching<S> {
+  proved require has_no_empty_branch(sequence.tokens)
   claim identical(result.sequence, old sequence)
 
   below = link_to_root(sequence.tokens)

@@ -75,6 +75,20 @@ pub fn the_rest_is_as_it_was(edit growth: Growth<Int>, cut: Size, index: Size) {
   }
 }
 
+// A symbol that comes before a cut stays at its position, so noted positions can be cut from the
+// highest down.
+pub fn nothing_before_a_cut_moves(edit growth: Growth<Int>, cut: Size, index: Size) {
+  spec before = (old growth).latest()
+
+  claim if index < cut and before.site(index) is some(was) {
+    growth.latest().site(index) is some(now) and is_unchanged(was, now)
+  }
+
+  spec tokens = before.tokens()
+  growth.cut(cut)
+  proof spared_keeps_the_front(tokens, cut, tokens.size)
+}
+
 // Each symbol that's left is one from outside the limb that was cut.
 pub fn nothing_of_the_limb_is_left(edit growth: Growth<Int>, cut: Size, at: Size) {
   spec before = (old growth).latest()
@@ -113,4 +127,22 @@ proof fn spared_has_the_rest(tokens: [Token<Int>], cut: Int, count: Int, index: 
   decreases count
 
   if index < count - 1 { spared_has_the_rest(tokens, cut, count - 1, index, symbol) }
+}
+
+// Up to the cut there's nothing to prune, and after it pruning stops at the last symbol.
+proof fn spared_keeps_the_front(tokens: [Token<Int>], cut: Int, count: Int) {
+  spec left = pruned(spared(tokens, cut, count))
+
+  require 0 <= count <= tokens.size, has_no_empty_branch(tokens)
+
+  claim if count <= cut { left.size == count }
+  claim every index in 0..min(cut, count) {
+    if count <= cut or tokens[index] is :symbol(_) {
+      index < left.size and left[index].parent == index and left[index].token == tokens[index]
+    }
+  }
+
+  decreases count
+
+  if count > 0 { spared_keeps_the_front(tokens, cut, count - 1) }
 }

@@ -3,7 +3,7 @@
 import ./branching { Branching }
 import ./generation { Stage, are_in_order, has_fresh_places }
 import ./luck { Luck, are_inherited, inherit, places_among }
-import ./sequence { Sequence, Token, depth, depth_change }
+import ./sequence { Sequence, Token, depth, depth_change, has_no_empty_branch }
 import ./steps { Entry, overflow_is_final, overflows, pruned, spells_out, stamped }
 
 // A generation would have had more symbols and brackets than the limit.
@@ -25,6 +25,7 @@ pub type Draft<S: Owned + Copy> {
 }
   claim @parents.size == @tokens.size
   claim spells_out(pruned(@added), @tokens, @parents)
+  claim has_no_empty_branch(@tokens)
   claim every index in 0..=@tokens.size { depth(@tokens, index) >= 0 }
   claim every index, token in @tokens { index < @size_limit or token is :open }
 

@@ -117,14 +117,11 @@ pub fn what_fits_is_never_refused(
   true
 }
 
-// No grown generation has a branch without symbols.
-pub fn no_branch_is_left_empty(edit growth: Growth<Int>, answers: [Rewrite<Int>], at: Size) {
-  claim if succeeds and growth.latest().tokens().get(at) is some(:open) {
-    growth.latest().tokens().get(at + 1) is some(:open | :symbol(_))
+// No generation has a branch without symbols, whether it was given, grown or cut.
+pub proof fn no_branch_is_empty(growth: Growth<Int>, number: Int, at: Size) {
+  claim if growth.generation(number) is some(found) and found.tokens().get(at) is some(:open) {
+    found.tokens().get(at + 1) is some(:open | :symbol(_))
   }
-
-  growth.step(site => answers[site.index])
-  prove every fates: List<Fate<Int>> { has_no_empty_branch(pruned(written(fates))) }
 }
 
 // A symbol's descendants in a later generation are exactly those that have it as an ancestor.
@@ -282,12 +279,6 @@ proof fn stays_where_nothing_cuts(
   }
 
   claim fates[index].tokens.size == 1 and fates[index].tokens[0] == tokens[index]
-}
-
-spec fn has_no_empty_branch(entries: [Entry<Int>]) -> Bool {
-  every index in 1..entries.size {
-    not (entries[index - 1].token is :open and entries[index].token is :close)
-  }
 }
 
 // Without alternatives there's only one right fate for each token, so two steps write the same.

@@ -7,7 +7,7 @@ import cost
 import ./cutting { only_the_limb_goes, spared, spared_lacks_the_limb }
 import ./lsystem { BadWeights, Growth, NoSymbol, Rewrite, Sequence, Site, TooLarge, Unbalanced }
 import ./paths { is_next_above, is_next_ahead, is_next_below, lies_below, stays_open }
-import ./sequence { Token, depth }
+import ./sequence { Token, depth, has_no_empty_branch }
 import ./steps {
   Entry, Fate, are_right_fates, cannot_fit, have_answers_of, is_rightly_refused, is_cut_off,
   is_right_fate, overflow_is_final, overflows, pruned, written,

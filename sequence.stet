@@ -155,6 +155,11 @@ pub spec fn is_balanced<S>(tokens: [Token<S>]) -> Bool {
   depth(tokens, tokens.size) == 0 and every index in 0..=tokens.size { depth(tokens, index) >= 0 }
 }
 
+// An innermost branch that had no symbols would close as soon as it opened.
+pub spec fn has_no_empty_branch<S>(tokens: [Token<S>]) -> Bool {
+  every index in 1..tokens.size { not (tokens[index - 1] is :open and tokens[index] is :close) }
+}
+
 // A part of a list rises and falls as it would alone. Users' programs prove this file again for
 // their own symbols, and without this lemma that search is long, and may fail.
 proof fn depth_within<S>(whole: [Token<S>], part: [Token<S>], start: Int) {
