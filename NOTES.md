@@ -16,11 +16,13 @@ None.
 10. A symbol's descendants in a later generation are exactly those that have it as an ancestor.
 11. A cut between steps leaves the same symbols and brackets as a step that cuts that symbol and keeps the others.
 12. A cut between steps changes no earlier generation, and a refused cut changes nothing.
+13. No generation has an empty branch, not even the start.
+14. A cut between steps never moves a symbol that comes before it.
 
 ## Other rules
 - The size limit counts the symbols and brackets of one generation, after pruning. It doesn't limit the number of generations that are kept.
 - A rule's cut acts in the step that makes it, so the new generation never shows the branch.
-- A cut between steps takes the position of a symbol in the latest generation, which may be the start. It adds no generation. The latest keeps its number, and reads as pruned from then on, to my code and to the next step's rules. Positions close up.
+- A cut between steps takes the position of a symbol in the latest generation, which may be the start. It adds no generation. The latest keeps its number, and reads as pruned from then on, to my code and to the next step's rules. Positions after it close up.
 - Each symbol that such a cut leaves has the parent and the luck that it had. Those removed are nobody's descendants.
 - A cut at a bracket, or outside the generation, fails with `NoSymbol`, which has the position that I gave.
 - A cut between steps takes time in proportion to the latest generation, however long the history is.
@@ -28,7 +30,8 @@ None.
 - Asking what's ahead takes no longer for the side branches on the way, also when I look past symbols. That may add at most 8 bytes to the history for each symbol or bracket, and mustn't make a step on an ordinary tree noticeably slower.
 - Looking past symbols with a `_where` call costs time for each. If every symbol looks past a long run, a step's time grows with the square of that run.
 - A rule's own failure reaches me unwrapped.
-- A step drops the brackets of every branch that has no symbols, whether it was cut, erased or written that way by a rule. The starting sequence is kept as it's given until it's cut. By rule 11, a cut drops all of its empty branches, even those far from the cut.
+- A step drops the brackets of every branch that has no symbols, whether it was cut, erased or written that way by a rule.
+- The start loses its empty branches when I give it to a growth. The size limit counts what's left, and positions and parents refer to that. No symbol's luck changes. A sequence that I'm only building keeps its empty branches.
 - The rules aren't asked about symbols that a cut has removed, though other rules still see them as context in that step.
 - Weights needn't add up to 1, and an alternative of weight 0 is never picked. A step is refused if a list that it has to pick from has a negative or NaN weight, or a total that's 0 or infinite. `BadWeights` then has the symbol's index and the whole of that list.
 - A symbol's luck depends only on the seed and its line of descent. That line is its first ancestor's place among the symbols of the start, and then, for each step, its place among the symbols that the parent's answer wrote. Brackets aren't counted, a kept symbol is in first place, and a stump counts like any replacement. A place is fixed when the symbol is written, so a symbol that's later cut between steps still counts. Values, positions in the generation and the size limit play no part.

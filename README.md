@@ -57,9 +57,11 @@ demo/ is a larger example, which draws a cherry tree whose limbs thicken by a si
 | `:cut_after(sequence)` | The same, and the sequence is left as a stump. |
 | `:one_of([(weight, answer), …])` | One answer is picked, in proportion to its weight, by the symbol's luck. Alternatives can be nested, and each level is picked independently. |
 
-A branch with no symbols left loses its brackets. A step fails, and changes nothing, if the generation would have more than `size_limit` symbols and brackets (`TooLarge`), if weights are negative, NaN or have no finite total above 0 (`BadWeights`), or if your rules fail. Their failure reaches you as it is, so if a rule runs a growth of its own, catch that one's `TooLarge` and `BadWeights` in the rule, or they'll look like the step's.
+A branch with no symbols left loses its brackets. The start loses its empty branches too, when you give it to `Growth.new`, and the size limit, positions and parents all go by what's left. A sequence that you're only building keeps them.
 
-**Cut between steps** with `growth.cut(index)`, where the index is a symbol's position among the latest generation's symbols and brackets, from 0. It leaves just what a step would that cut that symbol and kept the others, but adds no generation. The latest, even if it's the start, keeps its number and reads as pruned from then on, to you and to the next step's rules. Positions close up, so a second cut uses the new ones. Each symbol that's left keeps its parent and its luck. A cut at a bracket, or outside the generation, fails with `NoSymbol` and changes nothing. A cut takes time in proportion to the latest generation.
+A step fails, and changes nothing, if the generation would have more than `size_limit` symbols and brackets (`TooLarge`), if weights are negative, NaN or have no finite total above 0 (`BadWeights`), or if your rules fail. Their failure reaches you as it is, so if a rule runs a growth of its own, catch that one's `TooLarge` and `BadWeights` in the rule, or they'll look like the step's.
+
+**Cut between steps** with `growth.cut(index)`, where the index is a symbol's position among the latest generation's symbols and brackets, from 0. It leaves just what a step would that cut that symbol and kept the others, but adds no generation. The latest, even if it's the start, keeps its number and reads as pruned from then on, to you and to the next step's rules. Positions after the cut close up, so a second cut uses the new ones. No symbol before it moves, so you can note several positions in a generation and cut from the highest down. Each symbol that's left keeps its parent and its luck. A cut at a bracket, or outside the generation, fails with `NoSymbol` and changes nothing. A cut takes time in proportion to the latest generation.
 
 **Look around** from a `Site`, which is a symbol in its place. In `A [ B C ] [ D ] E`:
 
@@ -143,19 +145,19 @@ trial, bud at 4: [stem(4), stem(1), stem(2), bud, bud, stem(4), bud, bud, stem(3
 
 ## What's proved
 
-- **Brackets** are balanced in every sequence and every generation. `Sequence`, `then`, `branch`, `join` and `graft` put symbols where they say.
+- **Brackets** are balanced in every sequence and every generation, and no generation has an empty branch, not even the start. `Sequence`, `then`, `branch`, `join` and `graft` put symbols where they say.
 - **Context.** The calls that look toward the root, toward the tips and ahead give exactly the nearest wanted symbols on those paths, and never one in a sibling branch. paths.stet defines the paths. The tips come in order, which is proved for `toward_tips_where` and only tested for `toward_tips`.
 - **Looking ahead** takes a fixed amount of work, however many side branches are on the way. Looking past a kind of symbol adds at most one unit of work for each symbol of that kind in the generation.
 - **A step** writes exactly what your rules answer for each symbol, in order, less the empty branches. Every answer is about the generation before, so no rule sees what another wrote. Of a list of alternatives, it writes one whose weight is above 0. steps.stet defines a step.
-- **A rule's cut** leaves nothing of the rest of its branch but the stump, and removes no other symbol. No grown generation has an empty branch.
-- **A cut between steps** leaves the same symbols and brackets as a step that cuts that symbol and keeps the others. The symbols that are left are just those outside the limb, and each has the parent and the luck that it had. It adds no generation, and changes no earlier one. It's refused exactly when there's no symbol at that position, and then changes nothing. What's said here of brackets, context, descendants and the limit still holds afterward.
+- **A rule's cut** leaves nothing of the rest of its branch but the stump, and removes no other symbol.
+- **A cut between steps** leaves the same symbols and brackets as a step that cuts that symbol and keeps the others. The symbols that are left are just those outside the limb, and each has the parent and the luck that it had. Those before the cut keep their positions. It adds no generation, and changes no earlier one. It's refused exactly when there's no symbol at that position, and then changes nothing. What's said here of brackets, context, descendants and the limit still holds afterward.
 - **Parents.** Each symbol's parent is the one that was kept or replaced to make it, and only those of the start have none. `ancestors` follows the parents all the way to the start.
 - **Descendants.** A symbol's descendants in a later generation are exactly the symbols that have it among their `ancestors`, in order and once each. In its own generation it's just itself. The answer is none exactly when the generation is an earlier one, or hasn't been grown.
 - **Luck.** In growths of one seed, symbols with the same line of descent have the same luck and give the same numbers, whatever their values, the limits, or what was done to other limbs.
 - **Numbers.** A fraction is at least 0 and under 1. A whole number is within its bounds, and is none exactly when the lowest is above the highest.
 - **Trials.** There's one for each generation that has been grown, and no other. It's an exact copy of the growth up to that generation, with the cuts made in it, whatever happened in later ones. Stepping or cutting a trial never changes the original, or the other way around.
-- **The limit.** No generation is over it, and a step only fails with `TooLarge` if the new generation wouldn't fit.
-- **History.** The start is kept as it's given, unless you cut it. A step that fails changes nothing, and one that succeeds adds one generation and leaves the earlier ones alone. `latest`, `generation`, `site` and `sites` give what they say.
+- **The limit.** No generation is over it, and `Growth.new` or a step only fails with `TooLarge` if the new generation wouldn't fit.
+- **History.** The start is what you gave, less its empty branches, unless you cut it. A step that fails changes nothing, and one that succeeds adds one generation and leaves the earlier ones alone. `latest`, `generation`, `site` and `sites` give what they say.
 - **Weights.** A step never picks from a list that has a negative or NaN weight, or no finite total above 0, and it refuses no other list. `BadWeights` has a symbol's index, and the whole of a bad list that your rules gave for it. A list inside an alternative of weight 0 is never the cause.
 - **No panics.** Building a sequence, printing, `Growth.new`, `step`, `cut`, `trial`, `latest`, `generation`, `site`, `sites`, `parent`, `ancestors`, `descendants`, the three kinds of number and the context calls always end, and never panic, if that's true of the functions that you pass them.
 
@@ -185,4 +187,4 @@ Where the proofs stop:
 - That a cut's time doesn't grow with the history: test/large.stet also cuts after each of 200,000 steps.
 - That the two programs on this page print what it shows (test/readme.sh).
 
-Context, steps, cuts, alternatives, parents, descendants and lines of descent are also compared with a slow model on real trees (tests/model.tests), which would catch a mistake in the definitions that the proofs use.
+Context, starts, steps, cuts, alternatives, parents, descendants and lines of descent are also compared with a slow model on real trees (tests/model.tests), which would catch a mistake in the definitions that the proofs use.

@@ -1,4 +1,4 @@
-// The next generation, while a step is writing it.
+// A generation, while it's being written from the start that was given or by a step.
 
 import ./branching { Branching }
 import ./generation { Stage, are_in_order, has_fresh_places }

@@ -2,16 +2,15 @@
 
 pub module
 
-import ./branching { Branching }
 import ./cutting { cut_keeps_the_lineage, is_cut }
-import ./draft
+import ./draft { Draft }
 import ./generation {
   Stage, has_fresh_places, has_lucks_of, is_lineage, one_more_stage, parents_at,
 }
-import ./luck { Luck, inherit, places_among }
+import ./luck { Luck, places_among }
 import ./rewriting
 import ./sequence
-import ./steps { cannot_fit, is_successor, is_rightly_refused }
+import ./steps { cannot_fit, is_successor, is_rightly_refused, pruned, spells_out, stamped }
 
 pub type Token<S> = sequence.Token<S>
 pub type Sequence<S: Owned + Copy> = sequence.Sequence<S>
@@ -34,28 +33,32 @@ pub type Growth<S: Owned + Copy> {
   claim is_lineage(@history)
   claim has_lucks_of(@history, @seed)
 
-// No generation, including the start, may have more than `size_limit` symbols and brackets. The
-// seed and a symbol's line of descent decide its luck, by which alternatives are picked.
-pub fn Growth.new(take start: Sequence<S>, size_limit: Size, seed: Int = 0) -> Growth<S>
-    fails TooLarge {
-  claim fails == (old start.tokens.size > size_limit)
+// The start loses its empty branches, as every later generation does. No generation may then have
+// more than `size_limit` symbols and brackets. The seed and a symbol's line of descent decide its
+// luck, by which alternatives are picked.
+pub fn Growth.new(start: Sequence<S>, size_limit: Size, seed: Int = 0) -> Growth<S> fails TooLarge {
+  spec left = pruned(stamped(start.tokens, 0))
+
+  claim fails == (left.size > size_limit)
   claim if succeeds { result.size_limit == size_limit and result.seed == seed }
   claim if succeeds {
-    result.latest().number == 0 and identical(result.latest().sequence(), old start)
+    result.latest().number == 0
+      and spells_out(left, result.latest().tokens(), parents_at(result.history, 0))
   }
 
   claim if succeeds {
-    result.history[0].places == places_among(old start.tokens, parents_at(result.history, 0))
+    result.history[0].places
+      == places_among(result.latest().tokens(), parents_at(result.history, 0))
   }
 
-  if start.tokens.size > size_limit { fail TooLarge { size_limit } }
-
   // The start is like one answer, to a parent whose luck is the seed's.
-  parents = List<Size>.filled(start.tokens.size, 0)
-  lucks = inherit(start.tokens, parents, [Luck.of_seed(seed)])
-  spec places = places_among(start.tokens, parents)
-  first = Stage { branching: Branching(start), parents: [], lucks, places: proof_only(places) }
-  Growth { history: [first], size_limit, seed }
+  var first = Draft<S>.new(size_limit)
+  first.add_all(start, parent: 0)
+  Growth {
+    history: [Stage { ..first.finish([Luck.of_seed(seed)]), parents: [] }],
+    size_limit,
+    seed,
+  }
 }
 
 pub fn Growth.latest(self) -> Generation<S> {
@@ -121,9 +124,9 @@ pub fn Growth.step<S: Owned + Copy, E>(edit self, rules: fn(Site<S>) -> Rewrite<
 }
 
 // Removes the symbol at `index` of the latest generation, and the rest of its branch, without
-// taking a step. Any branch that has no symbols loses its brackets, and positions close up. Each
-// symbol that's left keeps its parent and its luck. If there's no symbol at `index`, nothing
-// changes.
+// taking a step. A branch that's left without symbols loses its brackets, and positions after the
+// cut close up. Each symbol that's left keeps its parent and its luck. If there's no symbol at
+// `index`, nothing changes.
 pub fn Growth.cut(edit self, index: Int) fails NoSymbol {
   spec last = old @history.size - 1
 

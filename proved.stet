@@ -73,12 +73,7 @@ pub fn print(
   "{growth.latest()} {unbalanced} {too_large} {bad} {no_symbol}"
 }
 
-pub fn start_and_read(
-  take start: Sequence<Int>,
-  size_limit: Size,
-  grown: Growth<Int>,
-  number: Int,
-) {
+pub fn start_and_read(start: Sequence<Int>, size_limit: Size, grown: Growth<Int>, number: Int) {
   claim never panics
   claim terminates
 

@@ -52,11 +52,11 @@ test "a cut at a bracket or outside the generation is refused" {
 
 expect "{NoSymbol { index: -1 }}" == "the latest generation has no symbol at index -1 to cut"
 
-test "a cut drops all the empty branches of the start, unless it's refused" {
+test "a cut in the start counts positions without the empty branches that were given" {
   var growth = start("[]A[B][[]]C[]")
-  expect growth.cut(0) fails NoSymbol { .. }
-  expect spell(growth.latest()) == "[]A[B][[]]C[]"
-  growth.cut(4)
+  expect growth.cut(each(1, 10)) fails NoSymbol { .. }
+  expect spell(growth.latest()) == "A[B]C"
+  growth.cut(2)
   expect spell(growth.latest()) == "AC"
   expect growth.latest().sites().all(site => site.parent() is none)
 }

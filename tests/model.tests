@@ -85,8 +85,9 @@ test "context agrees with the model on every small tree" {
   for text in all_texts(each(0..=8)) {
     growth = start(text)
     sites = growth.latest().sites()
-    expect contexts(tree(text), none, "ab") == contexts_in(growth)
-    expect contexts(tree(text), none, "a") == sites.map(site => Context {
+    model = tree(as_start(text))
+    expect contexts(model, none, "ab") == contexts_in(growth)
+    expect contexts(model, none, "a") == sites.map(site => Context {
       index: site.index,
       below: site.toward_root_where(letter => letter == 'a')?.index,
       above: site.toward_tips_where(letter => letter == 'a').map(tip => Int(tip.index)),
@@ -155,13 +156,29 @@ fn written(axis: [Node], edit indexes: List<Int>) -> Text {
   text
 }
 
+// Returns what's left of a text when it's given to a growth.
+fn as_start(text: Str) -> Text {
+  var indexes = List<Int>()
+  written(tree(text), edit indexes)
+}
+
+test "a start loses its empty branches, and fits exactly if what's left does" {
+  for text in all_texts(each(0..=8)) {
+    left = as_start(text)
+    expect spell(Growth.new(parse(text), left.size).latest()) == left
+    if left.size > 0 {
+      expect Growth.new(parse(text), left.size - 1) fails TooLarge { .. }
+    }
+  }
+}
+
 fn rewrite_for(fate: Fate) -> Rewrite<Char> {
   text = fate.text else return if fate.cuts { :cut } else { :keep }
   if fate.cuts { :cut_after(parse(text)) } else { :replace(parse(text)) }
 }
 
 fn check_steps(first: Str, size_limit: Size, steps: [List<Fate>]) {
-  var growth = start(first, size_limit), texts: List<Text> = [first]
+  var growth = start(first, size_limit), texts: List<Text> = [as_start(first)]
   for fates in steps {
     var parents = List<Int>()
     next = written(rewritten(tree(texts[texts.size - 1]), fates), edit parents)
@@ -362,8 +379,8 @@ type Position = Int where -1 <= it <= 30
 type Action = step(List<Fate>) | cut(Position)
 
 fn check_actions(first: Str, actions: [Action], seed: Int) {
-  var growth = start(first, 40, seed), text: Text = first, lines = grow_lines(edit growth, [])
-  var texts: List<Text> = [first]
+  var growth = start(first, 40, seed), text = as_start(first), lines = grow_lines(edit growth, [])
+  var texts: List<Text> = [text]
   for action in actions {
     match action {
       :step(fates) => step_both(edit growth, edit text, edit lines, fates)

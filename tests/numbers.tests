@@ -25,6 +25,12 @@ test "the brackets of the start aren't counted" {
     == plain.latest().sites().map(site => numbers(site))
 }
 
+test "a start's empty branches change no symbol's numbers" {
+  growth = start(each("ABC", "[]A[]BC"), seed: 1)
+  expect growth.latest().sites().map(site => site.fraction(0))
+    == [0.3548358023536631, 0.8376587912973218, 0.4845951662006055]
+}
+
 test "a rule, a neighbor's rule and later code all get the same numbers" (label: Int, seed: Int) {
   var growth = start("a[b]", seed: seed), noted = List<(F64, Int?, F64)>()
   growth.step(site => {

@@ -1,4 +1,4 @@
-import lsystem { Rewrite, Site, TooLarge }
+import lsystem { Growth, Rewrite, Site, TooLarge }
 import ./letters { grow, parse, replacing, spell, start }
 
 // % is cut, ! is cut and leaves a stump, and A grows.
@@ -52,10 +52,20 @@ test "what's cut off is still context for the other rules of that step" {
   }) == ["y"]
 }
 
-test "the start keeps its empty branches, and the first step drops them" {
-  var growth = start("[]a[[]]")
-  growth.step(rules)
-  expect growth.generation(0).map(spell) == "[]a[[]]" and spell(growth.latest()) == "a"
+test "the start loses its empty branches, and the limit and parents go by what's left" {
+  given = parse("[[]]A[B[]]C")
+  expect Growth.new(given, size_limit: 4) fails TooLarge { size_limit: 4 }
+
+  var growth = Growth.new(given, size_limit: 5)
+  expect spell(growth.latest()) == "A[B]C"
+  growth.step(_ => :keep)
+  expect growth.generation(0).map(spell) == "A[B]C" and spell(growth.latest()) == "A[B]C"
+  expect growth.latest().site(4)?.parent()?.index == 4
+}
+
+test "a start without symbols fits a limit of 0" {
+  growth = Growth.new(parse(each("", "[]", "[[][]][]")), size_limit: 0)
+  expect growth.latest().number == 0 and growth.latest().tokens().is_empty()
 }
 
 test "what's pruned doesn't count toward the limit" {
