@@ -1,4 +1,5 @@
 import lsystem { Growth, Rewrite, Site, TooLarge }
+import splitmix
 import ./letters { grow, numbers, parse, replacing, start }
 
 // Returns the numbers of the symbols that A and B become in one step.
@@ -86,6 +87,23 @@ test "a seed gives the numbers that it gave in earlier versions" {
   site = try growth.latest().site(3)
   expect (site.fraction(-3), site.whole_number(-3, 1, 1_000_000), site.bell_curve(-3).to_fixed(12))
     == (0.24503779124620806, 527, "0.201859810810")
+}
+
+// Returns a fraction for each symbol of a row, in the start and after each of three steps that keep
+// them all.
+fn fractions_of_row(count: Size, seed: Int) -> List<u64> {
+  var growth = start("X".repeat(count), seed: seed), all = List<u64>()
+  for number in 0..=3 {
+    if number > 0 { _ = grow(edit growth, 1, _ => :keep) }
+    all.append(growth.latest().sites().map(site => site.fraction(0).bits()))
+  }
+
+  all
+}
+
+test "seeds that are multiples of the golden ratio repeat no fraction" {
+  seeds = List.filled_by(201, at => (at - 100) *% Int.wrap(splitmix.increment))
+  expect Set.of(seeds.flat_map(seed => fractions_of_row(100, seed))).size == 80_400
 }
 
 const crowd_size = 100_000
