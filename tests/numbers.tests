@@ -106,6 +106,43 @@ test "seeds that are multiples of the golden ratio repeat no fraction" {
   expect Set.of(seeds.flat_map(seed => fractions_of_row(100, seed))).size == 80_400
 }
 
+// Returns the seeds around 0 that people get by counting in strides, with or without scrambling.
+fn spread_seeds(stride: Int) -> List<Int> {
+  strides = [stride, 1, 1 << 32, 0x9e37_79b9, 6364136223846793005, Int.wrap(splitmix.increment)]
+  counted = strides.flat_map(each_stride => List.filled_by(17, at => (at - 8) *% each_stride))
+  Set.of(counted + counted.map(seed => Int.wrap(splitmix.mix(u64.wrap(seed))))).keys()
+}
+
+test "no symbol repeats another's luck, in any generation, however the seeds are spread" (
+  stride: Int,
+) {
+  fractions = spread_seeds(stride).flat_map(seed => fractions_of_row(4, seed))
+  expect Set.of(fractions).size == fractions.size
+}
+
+// Returns a hash of what a seed picks and of its whole numbers and fractions, over three steps.
+fn fingerprint(seed: Int) -> u64 {
+  var growth = start("X[X]X", seed: seed), hash = u64(0)
+  _ = grow(edit growth, 3, site => {
+    (fraction, whole, _) = numbers(site)
+    hash = splitmix.mix(hash ^ fraction.bits() ^ u64.wrap(whole else panic("the range is wide")))
+    :one_of([(1.0, :keep), (1.0, :replace(parse("X[X]")))])
+  })
+
+  hash
+}
+
+// This was recorded, like the numbers of seed 2027 above.
+test "every seed but 0 gives what it gave in earlier versions" {
+  seeds = spread_seeds(Int.max_value()).filter(seed => seed != 0) + [Int.min_value()]
+  var hash = u64(0)
+  for seed in seeds { hash = splitmix.mix(hash ^ fingerprint(seed)) }
+  expect hash == 13135446143477023335
+
+  growth = start("ABC", seed: -7046029254386353131)
+  expect growth.latest().site(0)?.fraction(0) == 0.6183679705141332
+}
+
 const crowd_size = 100_000
 
 fn crowd(seed: Int = 0) -> Growth<Char> { start("X".repeat(crowd_size), crowd_size, seed) }
