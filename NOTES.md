@@ -18,6 +18,7 @@ None.
 12. A cut between steps changes no earlier generation, and a refused cut changes nothing.
 13. No generation has an empty branch, not even the start.
 14. A cut between steps never moves a symbol that comes before it.
+15. Every seed other than 0 gives the picks and numbers that it has always given.
 
 ## Other rules
 - The size limit counts the symbols and brackets of one generation, after pruning. It doesn't limit the number of generations that are kept.
@@ -38,6 +39,7 @@ None.
 - Alternatives are picked by the symbol's luck, and each level of nesting is picked independently.
 - Any symbol of any generation gives, under any whole-number label, a fraction (at least 0 and under 1), a whole number (between two bounds, both included, or none if the lowest is above the highest) and a number from the bell curve (mean 0, standard deviation 1, always finite). The first two are evenly spread.
 - The same question always gets the same number, whoever asks and whenever, and asking changes nothing. Different symbols, labels, kinds and seeds give unrelated numbers, and none is related to any pick.
+- Seeds that I spread in a usual way, such as multiples of 0x9e3779b97f4a7c15, have unrelated luck. I accept a repeat by rare chance, or between seeds that were worked out to collide.
 - One symbol's whole numbers under one label may be related across bounds: they lie equally far along their ranges. Two unrelated whole numbers need two labels.
 - A trial is a separate growth as it stood at a generation: the generations up to that one, with their numbers, ancestry and luck, and the same seed and size limit. There's none for a generation that hasn't been grown. A trial can have trials of its own.
 - A trial has the cuts that had been made, when it was taken, in its generation and the earlier ones. It has no others until I make them in it.

@@ -87,6 +87,8 @@ The same question always gets the same answer, whether a rule asks or your drawi
 
 Numbers and picks come from the symbol's **luck**, which depends only on the seed and its line of descent: its first ancestor's place among the symbols of the start, and then, for each step, its place among the symbols that the parent's answer wrote. Brackets aren't counted, and a later cut changes no symbol's place. A kept symbol is in first place, so it has fresh luck in each generation. To keep an angle for life, put it in the symbol.
 
+Seeds may be small, or spread out, as the multiples of 0x9e3779b97f4a7c15 are. But a luck has only 64 bits, so **two symbols can repeat each other's luck** in two ways, under one seed or two. One is by rare chance, which first becomes likely among billions of symbols. The other is between seeds that were worked out to collide, which anyone who reads luck.stet can do.
+
 History takes 32 bytes for each symbol or bracket of each generation, besides the tokens themselves and a few hundred bytes for each generation. To let it go in a long run, carry on with `Growth.new(growth.latest().sequence(), size_limit, new_seed)`, which starts new lines of descent.
 
 ## Pruning trials
@@ -175,10 +177,10 @@ Where the proofs stop:
 - That alternatives are picked in proportion to their weights, by samples of up to 20 alternatives, that scaling the weights changes no pick, down to the smallest float, and that any place in a list of 70,000 can be picked.
 - That only the alternatives that are picked count toward the limit.
 - That picking an alternative whose own list is bad refuses the step, and doesn't pick another.
-- That a seed repeats, that each of its bits matters, and that the luck doesn't repeat in 300 generations. One seed's picks and numbers are recorded, and they only use the parts of `random` and `splitmix` that are promised to stay the same from one release of Stet to the next. The bell curve also uses `ln` and `cos`, so its last digits could change.
+- That a seed repeats, that each of its bits matters, and that the luck doesn't repeat in 300 generations. The picks and numbers of over 100 seeds are recorded, and they only use the parts of `random` and `splitmix` that are promised to stay the same from one release of Stet to the next. The bell curve also uses `ln` and `cos`, so its last digits could change.
 - That a trial regrows what the original grew, and that a limb picks the same when another is cut, in a step or between two, for 200 seeds. That each level of nesting is picked independently.
 - That fractions and whole numbers are evenly spread, up to the range of all the Ints, and that the bell curve has its shape, by samples of 100,000. That it's finite, at the extreme draws.
-- That different symbols, labels, kinds, seeds and picks are unrelated, by comparing them in pairs. A luck has 64 bits, so two lines of descent may share one by chance, which first becomes likely among billions of symbols.
+- That different symbols, labels, kinds, seeds and picks are unrelated, by comparing them in pairs. That no luck repeats among seeds that are spread by a stride, with or without scrambling.
 - That the rules are asked once about each symbol, in order, and not about what's cut off. That a rule's own failure reaches you, and that rules which keep a count work too.
 - How sequences and failures print, and the numbers in `Unbalanced` and `TooLarge`.
 - That a program which imports the package can prove it for its own symbols and rules (test/importer.sh tries two kinds).

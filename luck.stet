@@ -24,8 +24,15 @@ fn stream_at(start: u64, position: Int) -> u64 {
   splitmix.mix(start +% u64.wrap(position) *% splitmix.increment)
 }
 
+// `mix` leaves 0 as it is, and the children of that luck would be the lucks of the seeds that are
+// multiples of `splitmix.increment`. This number was drawn at random, since people might also
+// spread their seeds from a well-known one.
+const bits_of_seed_zero: u64 = 0xdef7_3935_c0a5_e8f0
+
 // The luck that the symbols of the start inherit, as if one parent had written them all.
-pub fn Luck.of_seed(seed: Int) -> Luck { Luck { bits: splitmix.mix(u64.wrap(seed)) } }
+pub fn Luck.of_seed(seed: Int) -> Luck {
+  Luck { bits: if seed == 0 { bits_of_seed_zero } else { splitmix.mix(u64.wrap(seed)) } }
+}
 
 // The luck of the symbol at this place among those that were written for this one.
 pub fn Luck.child(self, place: Size) -> Luck { Luck { bits: stream_at(@bits, place + 1) } }

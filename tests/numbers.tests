@@ -143,6 +143,11 @@ test "every seed but 0 gives what it gave in earlier versions" {
   expect growth.latest().site(0)?.fraction(0) == 0.6183679705141332
 }
 
+test "seed 0, which is the default, gives what was recorded for it" {
+  expect fingerprint(0) == 4511812863182969504
+  expect Growth.new(parse("X"), size_limit: 1).seed == 0
+}
+
 const crowd_size = 100_000
 
 fn crowd(seed: Int = 0) -> Growth<Char> { start("X".repeat(crowd_size), crowd_size, seed) }
