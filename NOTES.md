@@ -21,6 +21,7 @@ None.
 15. Every seed other than 0 gives the picks and numbers that it has always given.
 
 ## Other rules
+- Whatever I give as a symbol stays one, even a `[` or a `]`. README.md has to warn of that, and show how to read a string that has branches.
 - The size limit counts the symbols and brackets of one generation, after pruning. It doesn't limit the number of generations that are kept.
 - A rule's cut acts in the step that makes it, so the new generation never shows the branch.
 - A cut between steps takes the position of a symbol in the latest generation, which may be the start. It adds no generation. The latest keeps its number, and reads as pruned from then on, to my code and to the next step's rules. Positions after it close up.

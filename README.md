@@ -47,6 +47,45 @@ demo/ is a larger example, which draws a cherry tree whose limbs thicken by a si
 
 **Write a sequence** with `Sequence(symbols)`, then `.then(symbols)` to go on along the axis and `.branch(symbols)` for a side branch. `.join` and `.graft` do the same with a whole sequence, for branches within branches. `Sequence.from_tokens` takes `:symbol(s)`, `:open` and `:close`, and fails with `Unbalanced` unless the brackets match.
 
+**Brackets that you give as symbols make no branch.** A symbol can be anything, so whatever you give as one stays one. `Sequence("F[+F]G".char_list())` prints as `F [ + F ] G`, but it's six symbols in a row, and context and cuts treat it so. To read a textbook's string, turn its brackets into `:open` and `:close`:
+
+```stet
+import plants/lsystem { Growth, Sequence, Token }
+
+// Fails with `Unbalanced` unless the brackets match.
+fn parse(text: Str) -> Sequence<Char> {
+  var tokens = List<Token<Char>>()
+  for letter in text.chars {
+    tokens.push(match letter {
+      '[' => :open
+      ']' => :close
+      else => :symbol(letter)
+    })
+  }
+
+  Sequence.from_tokens(tokens)
+}
+
+fn main() {
+  var growth = Growth.new(parse("F[+F]G"), size_limit: 100)
+  Console.print("{growth.latest()} has {growth.latest().sites().size} symbols")
+
+  base = growth.latest().site(5)?.toward_root() else panic("G stands on a symbol")
+  Console.print("G stands on the {base.symbol} at {base.index}")
+
+  growth.cut(3)
+  Console.print("a cut at 3 leaves {growth.latest()}")
+
+  _ = parse("F[+F") catch e { Console.print("F[+F is refused: {e}") }
+}
+```
+```text
+F [ + F ] G has 4 symbols
+G stands on the F at 0
+a cut at 3 leaves F [ + ] G
+F[+F is refused: the sequence ends inside 1 branch
+```
+
 **Grow it** with `growth.step(rules)`. The rules are a function or a closure, and can differ in each step. For each symbol, they answer one of these:
 
 | Answer | What becomes of the symbol |
@@ -187,6 +226,6 @@ Where the proofs stop:
 - Size: test/large.stet grows a generation of 4 million tokens and 2,000 generations of a filament, picks through alternatives nested a million deep, finds the descendants of each of a million symbols, takes 5,000 steps on 1,000 symbols that each pick and ask for a number, and makes 1,000 cuts after 2,000 steps, in a few seconds in all.
 - That the symbols in side branches add no time to `ahead_where`, even if they're of a kind that it looks past. test/large.stet tries several shapes, and steps on flower heads of 250,000 leaves.
 - That a cut's time doesn't grow with the history: test/large.stet also cuts after each of 200,000 steps.
-- That the two programs on this page print what it shows (test/readme.sh).
+- That the three programs on this page print what it shows (test/readme.sh).
 
 Context, starts, steps, cuts, alternatives, parents, descendants and lines of descent are also compared with a slow model on real trees (tests/model.tests), which would catch a mistake in the definitions that the proofs use.

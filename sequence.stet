@@ -21,7 +21,8 @@ Unbalanced is Shown {
   }
 }
 
-// Returns these symbols in a row, with no branches.
+// Returns these symbols in a row, with no branches. A '[' or a ']' is a symbol like any other, so
+// use `from_tokens` for a string that has branches.
 pub fn Sequence.new(symbols: [S]) -> Sequence<S> {
   claim identical(result.tokens, in_a_row(symbols))
 

@@ -1,6 +1,6 @@
 // Cuts between steps. Those that rules make are in pruning.tests.
 
-import lsystem { Growth, NoSymbol, Rewrite, Site, TooLarge }
+import lsystem { Growth, NoSymbol, Rewrite, Sequence, Site, TooLarge }
 import ./letters { grow, numbers, parse, replacing, spell, start }
 
 // Returns a growth after one step that keeps everything.
@@ -70,6 +70,17 @@ test "positions that were noted in the start can be cut from the highest down" {
   growth.cut(noted[0])
   expect spell(growth.latest()) == "S"
   expect noted == [1, 4] and "{given}" == "S [ ] A B C D"
+}
+
+test "brackets that are given as symbols stay symbols, and make no branch" {
+  var growth = Growth.new(Sequence("F[+F]G".char_list()), size_limit: 6)
+  expect "{growth.latest()}" == "F [ + F ] G" and growth.latest().sites().size == 6
+  expect growth.latest().site(5)?.toward_root()?.symbol == ']'
+  growth.cut(3)
+  expect "{growth.latest()}" == "F [ +"
+
+  // Nor are they ever an empty branch.
+  expect Growth.new(Sequence(['[', ']']), size_limit: 2).latest().sites().size == 2
 }
 
 fn lengthen(site: Site<Char>) -> Rewrite<Char> { replacing(site, 'B', "DE") }
