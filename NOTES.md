@@ -43,6 +43,7 @@ None.
 - Seeds that I spread in a usual way, such as multiples of 0x9e3779b97f4a7c15, have unrelated luck. I accept a repeat by rare chance, or between seeds that were worked out to collide.
 - One symbol's whole numbers under one label may be related across bounds: they lie equally far along their ranges. Two unrelated whole numbers need two labels.
 - A trial is a separate growth as it stood at a generation: the generations up to that one, with their numbers, ancestry and luck, and the same seed and size limit. There's none for a generation that hasn't been grown. A trial can have trials of its own.
+- A trial may be a copy, and README.md has to say that it takes time and memory in proportion to all the history that it copies.
 - A trial has the cuts that had been made, when it was taken, in its generation and the earlier ones. It has no others until I make them in it.
 - A symbol's descendants come in order. In its own generation, that's itself, and if its line has died out, the list is empty. For an earlier generation, or one that hasn't been grown, there's none.
 - Picks and numbers don't get slower as a growth gets older, and finding one symbol's descendants doesn't search a whole generation. Luck adds 8 bytes to the history for each symbol or bracket, and at most 50% to the time of a step. The 8 bytes don't cover a generation's fixed costs, such as a list's header and the allocator's rounding.

@@ -134,6 +134,8 @@ History takes 32 bytes for each symbol or bracket of each generation, besides th
 
 `growth.trial(number)` gives a separate growth as it stood at that generation, or none if that hasn't been grown. It has a copy of the generations up to that one, and the same seed and size limit. Given the same rules and cuts it grows just what the original grew, so any difference comes from what you did differently.
 
+**Each trial takes time and memory in proportion to all the history that it copies.** After 2,000 steps on 1,000 symbols, that's 2 million symbols for each trial, so trying each of the 1,000 cuts in a trial of its own takes hundreds of times as long as the growth did.
+
 ```stet
 import plants/lsystem { Growth, Rewrite, Sequence, Site }
 

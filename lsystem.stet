@@ -79,7 +79,7 @@ pub fn Growth.generation(self, number: Int) -> Generation<S>? {
 
 // Returns a separate growth, as this one last stood while generation `number` was its latest, or
 // none if that hasn't been grown. The generations up to that one are copied, with any cuts made in
-// them.
+// them, which takes time and memory in proportion to all their symbols and brackets.
 pub fn Growth.trial(self, number: Int) -> Growth<S>? {
   claim (result is not none) == (0 <= number <= @latest().number)
   claim if result is some(trial) {
