@@ -10,7 +10,10 @@ import ./generation {
 import ./luck { Luck, places_among }
 import ./rewriting
 import ./sequence
-import ./steps { cannot_fit, is_successor, is_rightly_refused, pruned, spells_out, stamped }
+import ./steps {
+  cannot_fit, is_successor, is_rightly_refused, pruned, pruning_keeps_one_parent, spells_out,
+  stamped,
+}
 
 pub type Token<S> = sequence.Token<S>
 pub type Sequence<S: Owned + Copy> = sequence.Sequence<S>
@@ -54,6 +57,11 @@ pub fn Growth.new(start: Sequence<S>, size_limit: Size, seed: Int = 0) -> Growth
   // The start is like one answer, to a parent whose luck is the seed's.
   var first = Draft<S>.new(size_limit)
   first.add_all(start, parent: 0)
+
+  // Users' programs prove this again, and these steps keep that short.
+  proof pruning_keeps_one_parent(stamped(start.tokens, 0), 0)
+  prove first.parents == first.tokens.map(_ => Size(0))
+
   Growth {
     history: [Stage { ..first.finish([Luck.of_seed(seed)]), parents: [] }],
     size_limit,

@@ -174,3 +174,14 @@ pub proof fn overflow_is_final<S>(entries: [Entry<S>], count: Int, size_limit: I
     overflow_is_final(entries[..entries.size - 1], count, size_limit)
   }
 }
+
+// What's left of one parent's entries still has that parent.
+pub proof fn pruning_keeps_one_parent<S>(entries: [Entry<S>], parent: Int) {
+  require every entry in entries { entry.parent == parent }
+  claim every entry in pruned(entries) { entry.parent == parent }
+  decreases entries.size
+
+  if entries.size > 0 {
+    pruning_keeps_one_parent(entries[..entries.size - 1], parent)
+  }
+}
