@@ -71,7 +71,6 @@ fn find_skips<S>(tokens: [Token<S>]) -> List<Size> {
       and every at in index..=tokens.size { is_skip(tokens, at, skips[at]) }
 
     end = skips[past_branches(tokens, skips, index + 1)]
-    prove is_branch_end(tokens, index + 1, end)
     skips[index] = match tokens[index] {
       :symbol(_) => end
       :open => past_branches(tokens, skips, end + 1)

@@ -58,9 +58,8 @@ pub fn Growth.new(start: Sequence<S>, size_limit: Size, seed: Int = 0) -> Growth
   var first = Draft<S>.new(size_limit)
   first.add_all(start, parent: 0)
 
-  // Users' programs prove this again, and these steps keep that short.
+  // Users' programs prove this again, and the lemma keeps that short.
   proof pruning_keeps_one_parent(stamped(start.tokens, 0), 0)
-  prove first.parents == first.tokens.map(_ => Size(0))
 
   Growth {
     history: [Stage { ..first.finish([Luck.of_seed(seed)]), parents: [] }],
