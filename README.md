@@ -190,7 +190,6 @@ trial, bud at 4: [stem(4), stem(1), stem(2), bud, bud, stem(4), bud, bud, stem(3
 
 - **Brackets** are balanced in every sequence and every generation, and no generation has an empty branch, not even the start. `Sequence`, `then`, `branch`, `join` and `graft` put symbols where they say.
 - **Context.** The calls that look toward the root, toward the tips and ahead give exactly the nearest wanted symbols on those paths, and never one in a sibling branch. paths.stet defines the paths. The tips come in order, which is proved for `toward_tips_where` and only tested for `toward_tips`.
-- **Looking ahead** takes a fixed amount of work, however many side branches are on the way. Looking past the symbols that equal a given one adds at most one unit of work for each of those in the generation.
 - **A step** writes exactly what your rules answer for each symbol, in order, less the empty branches. Every answer is about the generation before, so no rule sees what another wrote. Of a list of alternatives, it writes one whose weight is above 0. steps.stet defines a step.
 - **A rule's cut** leaves nothing of the rest of its branch but the stump, and removes no other symbol.
 - **A cut between steps** leaves the same symbols and brackets as a step that cuts that symbol and keeps the others. The symbols that are left are just those outside the limb, and each has the parent and the luck that it had. Those before the cut keep their positions. It adds no generation, and changes no earlier one. It's refused exactly when there's no symbol at that position, and then changes nothing. What's said here of brackets, context, descendants and the limit still holds afterward.
@@ -210,7 +209,7 @@ Where the proofs stop:
 - What's said of your rules' answers, or of which symbols you want, only covers functions that change nothing and use no port.
 - What's said of `TooLarge` and `BadWeights` is about the step's own refusals, and not those that your rules fail with.
 - They don't say which alternative is picked, so it's only tested that picks follow a symbol's luck. Where there are alternatives, `TooLarge` and `BadWeights` are only proved to be right for some possible picks, which may not be the ones that were made.
-- Apart from the work of looking ahead, they don't say how long a call takes, and any call can still run out of memory.
+- They don't say how long a call takes, and any call can still run out of memory.
 - They assume what std and `random` claim.
 
 ## What's only tested
@@ -226,7 +225,7 @@ Where the proofs stop:
 - How sequences and failures print, and the numbers in `Unbalanced` and `TooLarge`.
 - That a program which imports the package can prove it for its own symbols and rules (test/importer.sh tries two kinds).
 - Size: test/large.stet grows a generation of 4 million tokens and 2,000 generations of a filament, picks through alternatives nested a million deep, finds the descendants of each of a million symbols, takes 5,000 steps on 1,000 symbols that each pick and ask for a number, and makes 1,000 cuts after 2,000 steps, in a few seconds in all.
-- That side branches add no time to `ahead_where`, even if they hold symbols that it would look past. test/large.stet tries several shapes, and steps on flower heads of 250,000 leaves.
+- That side branches add no time to `ahead` or `ahead_where`, even if they hold symbols that would be looked past. test/large.stet tries several shapes, and steps on flower heads of 250,000 leaves.
 - That a cut's time doesn't grow with the history: test/large.stet also cuts after each of 200,000 steps.
 - That the three programs on this page print what it shows (test/readme.sh).
 

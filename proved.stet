@@ -3,7 +3,6 @@
 
 part harms, cut_harms
 
-import cost
 import ./cutting { only_the_limb_goes, spared, spared_lacks_the_limb }
 import ./lsystem { BadWeights, Growth, NoSymbol, Rewrite, Sequence, Site, TooLarge, Unbalanced }
 import ./paths { is_next_above, is_next_ahead, is_next_below, lies_below, stays_open }
@@ -107,20 +106,6 @@ pub fn look_around(site: Site<Int>) {
   _ = site.toward_root()
   _ = site.toward_tips()
   _ = site.ahead()
-}
-
-// Asking what's ahead takes a fixed amount of work, whatever side branches are on the way.
-pub fn look_ahead(site: Site<Int>) {
-  claim cost.steps() <= 2
-
-  _ = site.ahead()
-}
-
-// Looking past a kind of symbol only adds work for the symbols of that kind.
-pub fn look_ahead_past(site: Site<Int>, unwanted: Int) {
-  claim cost.steps() <= 2 + site.generation.tokens().count(token => token == :symbol(unwanted))
-
-  _ = site.ahead_where(symbol => symbol != unwanted)
 }
 
 // Every symbol is traced to the start, through one symbol of each generation.

@@ -192,7 +192,7 @@ fn look_past_whorls(leaves: Size) {
   check(Clock.monotonic() - began < 10s, "looking past the T took under 10 seconds")
 }
 
-// The proofs bound the work by all the turns of a generation, so here the side branches have some.
+// Side branches add no time to looking ahead, whatever their shape, even if they hold turns.
 fn pass_any_side_branches(count: Size) {
   began = Clock.monotonic()
   turn = Sequence(['+'])
@@ -207,6 +207,7 @@ fn pass_any_side_branches(count: Size) {
     for _ in 0..count {
       found = stems.map(stem => stem.ahead_where(next => next != '+')?.symbol else '-')
       check(found == ['S', 'F', 'S', '-'], "each stem found what's ahead of it")
+      check(stems.all(stem => stem.ahead()?.symbol == '+'), "a turn is just ahead of each stem")
       check(Clock.monotonic() - began < 10s, "passing the side branches took under 10 seconds")
     }
   }
