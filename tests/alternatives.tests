@@ -248,3 +248,16 @@ test "only a list that has to be picked from is refused" {
 test "odd weights that can be picked from aren't refused" {
   expect picks([-0.0, each(5e-324, 1.0, F64.max_value()), 0.0], 100).all(pick => pick == 1)
 }
+
+// A outgrows a limit of 2, and any other symbol has nothing to pick.
+fn doomed(site: Site<Char>) -> Rewrite<Char> {
+  if site.symbol == 'A' { :replace(parse("XYZ")) } else { :one_of([(0.0, :keep)]) }
+}
+
+test "a step that's too large and has bad weights is refused for the one that it meets first" {
+  var large_first = start("AB", size_limit: 2), bad_first = start("BA", size_limit: 2)
+  expect large_first.step(doomed) fails TooLarge { size_limit: 2 }
+  expect bad_first.step(doomed) fails BadWeights(bad) and bad.index == 0 and bad.weights == [0.0]
+  expect large_first.latest().number == 0 and spell(large_first.latest()) == "AB"
+  expect bad_first.latest().number == 0 and spell(bad_first.latest()) == "BA"
+}

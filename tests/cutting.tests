@@ -159,3 +159,46 @@ test "a symbol keeps its luck when one that was written before it is cut" (seed:
   trial.step(double)
   expect numbers(try trial.latest().site(3)) == numbers(try original.latest().site(7))
 }
+
+// Returns a growth whose start has lost an empty branch, and then B by a cut.
+fn cut_start() -> Growth<Char> {
+  var growth = start("[]A[B]C", size_limit: 5, seed: 1)
+  growth.cut(2)
+  growth
+}
+
+fn fractions(growth: Growth<Char>) -> List<F64> {
+  growth.latest().sites().map(site => site.fraction(0))
+}
+
+test "a cut start keeps its luck and has no parents, and a new growth from it begins new lines" {
+  growth = cut_start()
+  expect spell(growth.latest()) == "AC"
+  expect growth.latest().sites().all(site => site.parent() is none)
+  expect fractions(growth) == [0.3548358023536631, 0.4845951662006055]
+
+  fresh = Growth.new(growth.latest().sequence(), size_limit: 5, seed: 1)
+  expect fractions(fresh) == [0.3548358023536631, 0.8376587912973218]
+}
+
+test "parents go by what a cut left of the start, and a new growth forgets them" {
+  var growth = cut_start()
+  expect grow(edit growth, 1, double) == ["AACC"] and growth.latest().number == 1
+  expect growth.latest().sites().map(site => site.parent()?.index else -1) == [0, 0, 1, 1]
+
+  fresh = Growth.new(growth.latest().sequence(), size_limit: 5, seed: 1)
+  expect spell(fresh.latest()) == "AACC" and fresh.latest().number == 0
+  expect fresh.latest().sites().all(site => site.ancestors().is_empty())
+}
+
+test "a trial of a cut start can be cut again, and the original keeps its descendants" {
+  var original = cut_start()
+  original.step(double)
+  var trial = try original.trial(0)
+  trial.cut(1)
+  expect spell(trial.latest()) == "A" and fractions(trial) == [0.3548358023536631]
+  expect (try trial.latest().site(0)).parent() is none
+
+  spared = try original.generation(0)?.site(1)
+  expect spared.symbol == 'C' and children(original, 1) == [2, 3]
+}

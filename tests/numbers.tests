@@ -172,6 +172,13 @@ test "whole numbers are evenly spread, and include both bounds" {
   }
 }
 
+test "whole numbers under one label lie equally far along their ranges" {
+  growth = start("X".repeat(1000), seed: 1)
+  for site in growth.latest().sites() {
+    expect site.whole_number(0, 0, 9) == (try site.whole_number(0, 0, 999)) / 100
+  }
+}
+
 test "a range may have one number, or none" (label: Int) {
   growth = start("X")
   site = try growth.latest().site(0)

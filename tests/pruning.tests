@@ -73,3 +73,14 @@ test "what's pruned doesn't count toward the limit" {
   expect grow(edit exact, 1, rules) == ["A".repeat(14)]
   expect short.step(rules) fails TooLarge { size_limit: 13 }
 }
+
+test "neither a stump of empty branches nor bad weights that are cut off refuse a step" {
+  var growth = start("A[BC]D", size_limit: 6)
+  expect grow(edit growth, 1, site => match site.symbol {
+    'B' => :cut_after(parse("[[]]"))
+    'C' => :one_of([(-1.0, :keep)])
+    else => :keep
+  }) == ["AD"]
+
+  expect growth.latest().site(1)?.parent()?.index == 5
+}
