@@ -2,9 +2,7 @@
 
 part proofs/cutting
 
-import ./generation {
-  Generation, Site, Stage, are_in_order, has_lucks_of, is_lineage, leads_back, parents_at,
-}
+import ./generation { Generation, Site, Stage, are_in_order, has_lucks_of, is_lineage, leads_back }
 import ./paths { stays_open }
 import ./rewriting { BadWeights, Rewrite, pruning_keeps_order, successor }
 import ./sequence { Token }
@@ -46,19 +44,30 @@ fn cut_only<S: Owned + Copy>(site: Site<S>, index: Int) -> Rewrite<S> {
 // Gives each token of `stepped` the parent and the luck that it had in `current`. The lucks can't
 // be inherited again, since a symbol's place would move up when one before it was cut.
 fn in_place_of<S: Owned + Copy>(take stepped: Stage<S>, current: Generation<S>) -> Stage<S> {
+  proved require stepped.lucks.size == stepped.parents.size
   proved require every at in stepped.parents {
-    at < current.lucks().size and (current.number == 0 or at < current.stage().parents.size)
+    at < current.lucks().size and at < current.stage().parents.size
   }
 
   uncut = current.stage()
-  parents: List<Size> = if current.number == 0 {
-    []
-  } else {
-    stepped.parents.map(at => uncut.parents[at])
+  spec origins = stepped.parents
+  spec places = origins.map(at => uncut.places.get(at) else 0)
+
+  // Writing over the step's lists is quicker than making new ones.
+  var parents = take stepped.parents, lucks = take stepped.lucks
+  for at in 0..parents.size {
+    invariant parents.size == origins.size and lucks.size == origins.size
+    invariant every index in at..origins.size { parents[index] == origins[index] }
+    invariant every index in 0..at {
+      parents[index] == uncut.parents[origins[index]]
+        and lucks[index] == uncut.lucks[origins[index]]
+    }
+
+    was = parents[at]
+    parents[at] = uncut.parents[was]
+    lucks[at] = uncut.lucks[was]
   }
 
-  lucks = stepped.parents.map(at => uncut.lucks[at])
-  spec places = stepped.parents.map(at => uncut.places.get(at) else 0)
   Stage { branching: take stepped.branching, parents, lucks, places: proof_only(places) }
 }
 
@@ -70,14 +79,14 @@ pub spec fn is_cut<S: Owned + Copy>(current: Generation<S>, index: Int, rest: St
   rest.branching.tokens().size == left.size
     and rest.lucks.size == left.size
     and rest.places.size == left.size
-    and (current.number == 0 or rest.parents.size == left.size)
+    and rest.parents.size == left.size
     and every at, entry in left {
       spec was = entry.parent
       0 <= was < current.tokens().size
         and identical(rest.branching.tokens()[at], entry.token)
         and rest.lucks[at] == uncut.lucks[was]
         and rest.places[at] == (uncut.places.get(was) else 0)
-        and (current.number == 0 or rest.parents[at] == uncut.parents[was])
+        and rest.parents[at] == uncut.parents[was]
     }
 }
 

@@ -11,7 +11,8 @@ import ./sequence { Sequence, Token }
 pub data Stage<S: Owned + Copy> {
   branching: Branching<S>,
 
-  // For each token, the index of the one that it came from in the stage before. The start has none.
+  // For each token, the index of the one that it came from in the stage before. The start is like
+  // one answer for a single parent, the seed, so each of its tokens has 0.
   parents: List<Size>,
   lucks: List<Luck>,  // There's one for each token.
 
@@ -34,21 +35,17 @@ pub spec fn are_in_order(parents: [Size], count: Int) -> Bool {
   }
 }
 
-// Whether every token has a luck, and every stage after the start leads back to the one before it.
+// Whether every token has a parent and a luck, and every stage after the start leads back to the
+// one before it.
 pub spec fn is_lineage<S: Owned + Copy>(history: [Stage<S>]) -> Bool {
-  (every stage in history { stage.lucks.size == stage.branching.tokens().size })
+  (every stage in history { stage.parents.size == stage.branching.tokens().size })
+    and (every stage in history { stage.lucks.size == stage.branching.tokens().size })
     and every number in 1..history.size {
       spec stage = history[number]
       spec before = history[number - 1].branching.tokens()
       leads_back(stage.branching.tokens(), stage.parents, before)
         and are_in_order(stage.parents, before.size)
     }
-}
-
-// A stage's parents. The start is like one answer, to a single parent.
-pub spec fn parents_at<S: Owned + Copy>(history: [Stage<S>], number: Int) -> [Size] {
-  stage = history.get(number) else return []
-  if number == 0 { stage.branching.tokens().map(_ => Size(0)) } else { stage.parents }
 }
 
 // Whether each token's place is the number of symbols before it that have the same parent, as it is
@@ -62,7 +59,7 @@ pub spec fn has_fresh_places<S: Owned + Copy>(stage: Stage<S>) -> Bool {
 pub spec fn has_lucks_of<S: Owned + Copy>(history: [Stage<S>], seed: Int) -> Bool {
   every number, stage in history {
     spec before = if number == 0 { [Luck.of_seed(seed)] } else { history[number - 1].lucks }
-    are_inherited(stage.lucks, parents_at(history, number), stage.places, before)
+    are_inherited(stage.lucks, stage.parents, stage.places, before)
   }
 }
 

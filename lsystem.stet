@@ -4,10 +4,8 @@ pub module
 
 import ./cutting { cut_keeps_the_lineage, is_cut }
 import ./draft { Draft }
-import ./generation {
-  Stage, has_fresh_places, has_lucks_of, is_lineage, one_more_stage, parents_at,
-}
-import ./luck { Luck, places_among }
+import ./generation { Stage, has_fresh_places, has_lucks_of, is_lineage, one_more_stage }
+import ./luck { Luck }
 import ./rewriting
 import ./sequence
 import ./steps {
@@ -46,13 +44,10 @@ pub fn Growth.new(start: Sequence<S>, size_limit: Size, seed: Int = 0) -> Growth
   claim if succeeds { result.size_limit == size_limit and result.seed == seed }
   claim if succeeds {
     result.latest().number == 0
-      and spells_out(left, result.latest().tokens(), parents_at(result.history, 0))
+      and spells_out(left, result.latest().tokens(), result.history[0].parents)
   }
 
-  claim if succeeds {
-    result.history[0].places
-      == places_among(result.latest().tokens(), parents_at(result.history, 0))
-  }
+  claim if succeeds { has_fresh_places(result.history[0]) }
 
   // The start is like one answer, to a parent whose luck is the seed's.
   var first = Draft<S>.new(size_limit)
@@ -61,11 +56,7 @@ pub fn Growth.new(start: Sequence<S>, size_limit: Size, seed: Int = 0) -> Growth
   // Users' programs prove this again, and the lemma keeps that short.
   proof pruning_keeps_one_parent(stamped(start.tokens, 0), 0)
 
-  Growth {
-    history: [Stage { ..first.finish([Luck.of_seed(seed)]), parents: [] }],
-    size_limit,
-    seed,
-  }
+  Growth { history: [first.finish([Luck.of_seed(seed)])], size_limit, seed }
 }
 
 pub fn Growth.latest(self) -> Generation<S> {
