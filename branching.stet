@@ -1,6 +1,8 @@
 // Where each branch ends and what each symbol stands on, so that a rule finds its context without
 // counting brackets.
 
+part proofs/branching
+
 import ./paths {
   is_branch_end, is_next_above, is_next_ahead, is_next_below, is_wanted_at, lies_below, shares_axis,
   stays_open,
@@ -202,35 +204,4 @@ spec fn is_fork<S>(tokens: [Token<S>], level: Int, fork: Int, index: Int) -> Boo
     and every other in fork + 1..index {
       not (lies_below(tokens, other, index) and depth(tokens, other) <= level)
     }
-}
-
-// Users' programs prove `toward_tips` again for their own symbols, and this keeps that search
-// short.
-proof fn only_the_first_is_next<S>(
-  tokens: [Token<S>],
-  skips: [Size],
-  lower: Int,
-  first: Int,
-  is_wanted: fn(S) -> Bool,
-) {
-  require skips.size == tokens.size + 1, every index, skip in skips { is_skip(tokens, index, skip) }
-  require lies_below(tokens, lower, first), is_wanted_at(tokens, first, is_wanted)
-  require every other in lower + 1..first {
-    if is_wanted_at(tokens, other, is_wanted) { skips[other] <= first }
-  }
-
-  claim is_next_above(tokens, lower, first, is_wanted)
-  claim every beyond in first + 1..skips[first] {
-    not is_next_above(tokens, lower, beyond, is_wanted)
-  }
-
-  // The branch of each earlier wanted symbol has closed.
-  prove every other in lower + 1..first {
-    if is_wanted_at(tokens, other, is_wanted) {
-      skips[other] < first and depth(tokens, skips[other] + 1) < depth(tokens, other)
-    }
-  }
-
-  // The way to anything later in this branch passes through `first`.
-  prove every beyond in first + 1..skips[first] { lies_below(tokens, first, beyond) }
 }

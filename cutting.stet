@@ -4,10 +4,11 @@ part proofs/cutting
 
 import ./generation { Generation, Site, Stage, are_in_order, has_lucks_of, is_lineage, leads_back }
 import ./paths { stays_open }
-import ./rewriting { BadWeights, Rewrite, pruning_keeps_order, successor }
+import ./rewriting { BadWeights, Rewrite, successor }
 import ./sequence { Token }
 import ./steps {
-  Entry, Fate, are_right_fates, cannot_fit, have_answers_of, is_rightly_refused, pruned, written,
+  Entry, Fate, are_right_fates, cannot_fit, have_answers_of, is_rightly_refused, pruned,
+  pruning_keeps_order, pruning_never_lengthens, written,
 }
 
 // The latest generation has a bracket at `index`, or nothing.

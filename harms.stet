@@ -204,22 +204,6 @@ spec fn follow(tokens: [Token<Int>], answers: [Rewrite<Int>], fates: [Fate<Int>]
   }
 }
 
-// Whether one of the entries is this symbol, with this parent.
-spec fn has_child(entries: [Entry<Int>], parent: Int, symbol: Int) -> Bool {
-  any entry in entries {
-    entry.parent == parent and entry.token is :symbol(there) and there == symbol
-  }
-}
-
-proof fn pruning_keeps_children(entries: [Entry<Int>], parent: Int, symbol: Int) {
-  claim has_child(pruned(entries), parent, symbol) == has_child(entries, parent, symbol)
-  decreases entries.size
-
-  if entries.size > 0 {
-    pruning_keeps_children(entries[..entries.size - 1], parent, symbol)
-  }
-}
-
 proof fn children_are_written(fates: [Fate<Int>], parent: Int, symbol: Int) {
   claim has_child(written(fates), parent, symbol)
     == (0 <= parent < fates.size
@@ -239,16 +223,6 @@ proof fn parents_wrote_something(fates: [Fate<Int>]) {
   decreases fates.size
 
   if fates.size > 0 { parents_wrote_something(fates[..fates.size - 1]) }
-}
-
-proof fn pruning_adds_nothing(entries: [Entry<Int>]) {
-  claim every kept in pruned(entries) {
-    any entry in entries { entry.parent == kept.parent }
-  }
-
-  decreases entries.size
-
-  if entries.size > 0 { pruning_adds_nothing(entries[..entries.size - 1]) }
 }
 
 proof fn cut_writes_nothing(

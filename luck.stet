@@ -5,6 +5,7 @@
 import math { tau }
 import random { Rng }
 import splitmix
+import ./generation { are_in_order }
 import ./sequence { Token }
 
 // A hash of the seed and a symbol's line of descent. It's made from the parent's, so using it takes
@@ -87,10 +88,7 @@ fn box_muller(first: F64, second: F64) -> F64 {
 // Returns a luck for each token, given its parent's index in `before`. The tokens of one parent
 // stand together. A bracket's luck is never used, and it takes up no place.
 pub fn inherit<S>(tokens: [Token<S>], parents: [Size], before: [Luck]) -> List<Luck> {
-  proved require parents.size == tokens.size, every parent in parents { parent < before.size }
-  proved require every index, parent in parents {
-    every earlier in 0..index { parents[earlier] <= parent }
-  }
+  proved require parents.size == tokens.size, are_in_order(parents, before.size)
 
   spec places = places_among(tokens, parents)
 

@@ -10,7 +10,8 @@ import ./paths { is_branch_end }
 import ./sequence { Sequence, Token, depth }
 import ./steps {
   Entry, Fate, allows, are_good_weights, are_right_fates, cannot_fit, may_reach, have_answers_of,
-  is_cut_off, is_successor, overflows, pruned, stamped, is_rightly_refused, written,
+  is_cut_off, is_successor, overflows, pruned, pruning_keeps_order, stamped, is_rightly_refused,
+  written,
 }
 
 // What a rule does with a symbol.

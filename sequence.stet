@@ -1,5 +1,7 @@
 // Sequences of symbols whose brackets are balanced.
 
+part proofs/sequence
+
 // A side branch lies between an `open` and its `close`.
 pub type Token<S> = symbol(S) | open | close
 
@@ -159,14 +161,4 @@ pub spec fn is_balanced<S>(tokens: [Token<S>]) -> Bool {
 // An innermost branch that had no symbols would close as soon as it opened.
 pub spec fn has_no_empty_branch<S>(tokens: [Token<S>]) -> Bool {
   every index in 1..tokens.size { not (tokens[index - 1] is :open and tokens[index] is :close) }
-}
-
-// A part of a list rises and falls as it would alone. Users' programs prove this file again for
-// their own symbols, and without this lemma that search is long, and may fail.
-proof fn depth_within<S>(whole: [Token<S>], part: [Token<S>], start: Int) {
-  require 0 <= start <= whole.size - part.size
-  require every index, token in part { depth_change(whole[start + index]) == depth_change(token) }
-  claim every at in start..=start + part.size {
-    depth(whole, at) == depth(whole, start) + depth(part, at - start)
-  }
 }

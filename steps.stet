@@ -1,5 +1,7 @@
 // What a step should write. The claims are written in these terms, which the code doesn't use.
 
+part proofs/steps
+
 import ./generation { Generation, Site, Stage }
 import ./paths { stays_open }
 import ./rewriting { BadWeights, Rewrite }
@@ -162,26 +164,4 @@ pub spec fn pruned<S>(entries: [Entry<S>]) -> [Entry<S>] {
 // Whether something that no pruning can remove lies past the limit.
 pub spec fn overflows<S>(entries: [Entry<S>], size_limit: Int) -> Bool {
   any index, entry in pruned(entries) { index >= size_limit and entry.token is not :open }
-}
-
-// Nothing that follows an overflow brings a generation back within its limit.
-pub proof fn overflow_is_final<S>(entries: [Entry<S>], count: Int, size_limit: Int) {
-  require 0 <= count <= entries.size, overflows(entries[..count], size_limit)
-  claim overflows(entries, size_limit)
-  decreases entries.size
-
-  if count < entries.size {
-    overflow_is_final(entries[..entries.size - 1], count, size_limit)
-  }
-}
-
-// What's left of one parent's entries still has that parent.
-pub proof fn pruning_keeps_one_parent<S>(entries: [Entry<S>], parent: Int) {
-  require every entry in entries { entry.parent == parent }
-  claim every entry in pruned(entries) { entry.parent == parent }
-  decreases entries.size
-
-  if entries.size > 0 {
-    pruning_keeps_one_parent(entries[..entries.size - 1], parent)
-  }
 }

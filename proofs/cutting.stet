@@ -40,13 +40,6 @@ pub proof fn only_the_limb_goes<S: Owned + Copy>(tokens: [Token<S>], cut: Int, f
   prove every index, fate in fates { fate.cuts == (index == cut) }
 }
 
-proof fn pruning_never_lengthens<S>(entries: [Entry<S>]) {
-  claim pruned(entries).size <= entries.size
-  decreases entries.size
-
-  if entries.size > 0 { pruning_never_lengthens(entries[..entries.size - 1]) }
-}
-
 // What a cut leaves still leads back to the stage before, and inherits from it. Users' programs
 // prove `Growth.cut` again for their own symbols, and this keeps that search short.
 pub proof fn cut_keeps_the_lineage<S: Owned + Copy>(

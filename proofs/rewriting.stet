@@ -73,20 +73,3 @@ proof fn skips_just_the_cut<S: Owned + Copy>(tokens: [Token<S>], fates: [Fate<S>
   claim are_right_fates(tokens, more)
   claim not is_cut_off(tokens, more, end)
 }
-
-// Whether the entries are in the order of their parents, of which there are `count`.
-pub spec fn follow_parents<S>(entries: [Entry<S>], count: Int) -> Bool {
-  every index, entry in entries {
-    entry.parent < count and every earlier in 0..index { entries[earlier].parent <= entry.parent }
-  }
-}
-
-pub proof fn pruning_keeps_order<S>(entries: [Entry<S>], count: Int) {
-  require follow_parents(entries, count)
-  claim follow_parents(pruned(entries), count)
-  decreases entries.size
-
-  if entries.last() is some(last) {
-    pruning_keeps_order(entries[..entries.size - 1], last.parent + 1)
-  }
-}

@@ -1,0 +1,34 @@
+// What the proof of `toward_tips` needs.
+
+part of branching
+
+// Users' programs prove `toward_tips` again for their own symbols, and this keeps that search
+// short.
+proof fn only_the_first_is_next<S>(
+  tokens: [Token<S>],
+  skips: [Size],
+  lower: Int,
+  first: Int,
+  is_wanted: fn(S) -> Bool,
+) {
+  require skips.size == tokens.size + 1, every index, skip in skips { is_skip(tokens, index, skip) }
+  require lies_below(tokens, lower, first), is_wanted_at(tokens, first, is_wanted)
+  require every other in lower + 1..first {
+    if is_wanted_at(tokens, other, is_wanted) { skips[other] <= first }
+  }
+
+  claim is_next_above(tokens, lower, first, is_wanted)
+  claim every beyond in first + 1..skips[first] {
+    not is_next_above(tokens, lower, beyond, is_wanted)
+  }
+
+  // The branch of each earlier wanted symbol has closed.
+  prove every other in lower + 1..first {
+    if is_wanted_at(tokens, other, is_wanted) {
+      skips[other] < first and depth(tokens, skips[other] + 1) < depth(tokens, other)
+    }
+  }
+
+  // The way to anything later in this branch passes through `first`.
+  prove every beyond in first + 1..skips[first] { lies_below(tokens, first, beyond) }
+}
