@@ -1,11 +1,10 @@
-// What a cut between steps must never do to a user's plant, in terms of the calls that users make.
-// Like proved.stet, this file is only here for the proofs.
+// A cut between steps removes one limb, and changes nothing else. A rule's cut is in step.stet.
 
 part of proved
 
 // A cut leaves the same symbols and brackets as a step that cuts that symbol and keeps the others.
 // Neither is refused.
-pub fn a_cut_leaves_what_a_step_would(
+pub fn a_cut_between_steps_leaves_what_a_step_would(
   edit growth: Growth<Int>,
   edit other: Growth<Int>,
   cut: Size,
@@ -57,7 +56,7 @@ pub spec fn is_unchanged(was: Site<Int>, now: Site<Int>) -> Bool {
 }
 
 // Any symbol but the one that's cut, and those that stood on it, is still there as it was.
-pub fn the_rest_is_as_it_was(edit growth: Growth<Int>, cut: Size, index: Size) {
+pub fn a_cut_between_steps_spares_the_rest(edit growth: Growth<Int>, cut: Size, index: Size) {
   spec before = (old growth).latest()
 
   proved require index != cut and not lies_below(before.tokens(), cut, index)
@@ -77,7 +76,11 @@ pub fn the_rest_is_as_it_was(edit growth: Growth<Int>, cut: Size, index: Size) {
 
 // A symbol that comes before a cut stays at its position, so noted positions can be cut from the
 // highest down.
-pub fn nothing_before_a_cut_moves(edit growth: Growth<Int>, cut: Size, index: Size) {
+pub fn a_cut_between_steps_moves_nothing_before_it(
+  edit growth: Growth<Int>,
+  cut: Size,
+  index: Size,
+) {
   spec before = (old growth).latest()
 
   claim if index < cut and before.site(index) is some(was) {
@@ -90,7 +93,7 @@ pub fn nothing_before_a_cut_moves(edit growth: Growth<Int>, cut: Size, index: Si
 }
 
 // Each symbol that's left is one from outside the limb that was cut.
-pub fn nothing_of_the_limb_is_left(edit growth: Growth<Int>, cut: Size, at: Size) {
+pub fn nothing_outlives_a_cut_between_steps(edit growth: Growth<Int>, cut: Size, at: Size) {
   spec before = (old growth).latest()
 
   claim if succeeds and growth.latest().site(at) is some(now) {
@@ -105,17 +108,6 @@ pub fn nothing_of_the_limb_is_left(edit growth: Growth<Int>, cut: Size, at: Size
   spec tokens = before.tokens()
   growth.cut(cut)
   proof spared_lacks_the_limb(tokens, cut, tokens.size)
-}
-
-// A cut adds no generation. A trial from an earlier one is just what it was, in every part of its
-// history, and a trial from the latest has the cut.
-pub fn a_cut_leaves_the_past_alone(edit growth: Growth<Int>, cut: Int, number: Int) {
-  spec latest = (old growth).latest().number
-
-  claim growth.latest().number == latest and identical(growth.trial(latest), growth)
-  claim if number != latest { identical(growth.trial(number), (old growth).trial(number)) }
-
-  growth.cut(cut)
 }
 
 // The rest of this file is only what those proofs need.

@@ -1,12 +1,11 @@
-// What a step must never do to a user's plant, in terms of the calls that users make. Like
-// proved.stet, this file is only here for the proofs. The rules give each symbol the answer at its
-// index in a list.
+// A step never cuts too much or too little, or refuses what fits. The rules give each symbol the
+// answer at its index in a list.
 
 part of proved
 
 // A symbol that's kept is still there afterward, and knows its parent, unless a symbol on its way
 // to the root may cut. So no cut reaches a sibling branch, or anything nearer the root.
-pub fn a_cut_spares_the_rest(
+pub fn a_rules_cut_spares_the_rest(
   edit growth: Growth<Int>,
   answers: [Rewrite<Int>],
   index: Size,
@@ -42,7 +41,7 @@ pub fn a_cut_spares_the_rest(
 
 // Nothing descends from a symbol that's cut, or from one that stood on it. A stump is all that's
 // left of `cut_after`.
-pub fn nothing_outlives_a_cut(
+pub fn nothing_outlives_a_rules_cut(
   edit growth: Growth<Int>,
   answers: [Rewrite<Int>],
   cut: Size,
@@ -79,7 +78,7 @@ pub fn nothing_outlives_a_cut(
       }
     }
   } by {
-    cut_writes_nothing(tokens, answers, fates, cut)
+    a_rules_cut_writes_nothing(tokens, answers, fates, cut)
   }
 }
 
@@ -117,84 +116,6 @@ pub fn what_fits_is_never_refused(
   true
 }
 
-// No generation has a branch without symbols, whether it was given, grown or cut.
-pub proof fn no_branch_is_empty(growth: Growth<Int>, number: Int, at: Size) {
-  claim if growth.generation(number) is some(found) and found.tokens().get(at) is some(:open) {
-    found.tokens().get(at + 1) is some(:open | :symbol(_))
-  }
-}
-
-// A symbol's descendants in a later generation are exactly those that have it as an ancestor.
-pub proof fn descendants_have_it_as_an_ancestor(
-  growth: Growth<Int>,
-  elder: Site<Int>,
-  younger: Site<Int>,
-) {
-  spec own = elder.generation.number
-  spec later = younger.generation.number
-
-  require identical(growth.generation(own), elder.generation)
-  require identical(growth.generation(later), younger.generation), own < later
-
-  claim elder.descendants(later) is some(found)
-    and found.any(site => site.index == younger.index) == younger.ancestors()
-      .any(site => site.generation.number == own and site.index == elder.index)
-
-  prove younger.has_ancestor(younger.ancestors()[later - 1 - own], own)
-}
-
-// In its own generation, a symbol's only descendant is itself.
-pub proof fn a_symbol_begins_its_own_line(site: Site<Int>) {
-  claim site.descendants(site.generation.number) is some(found)
-    and found.size == 1
-    and found[0].index == site.index
-}
-
-// Whether two symbols have the same place, and so do their parents, all the way to the start.
-pub spec fn have_the_same_line(one: Site<Int>, other: Site<Int>) -> Bool {
-  decreases one.generation.number
-
-  if one.place() != other.place() { return false }
-  parent = one.parent() else return other.parent() is none
-  other.parent() is some(other_parent) and have_the_same_line(parent, other_parent)
-}
-
-// Two growths of one seed may differ in their symbols, their limits and all that was done to any
-// other limb. Symbols with the same line of descent still have the same luck.
-pub proof fn nothing_else_changes_a_luck(
-  original: Growth<Int>,
-  pruned_growth: Growth<Int>,
-  one: Site<Int>,
-  other: Site<Int>,
-  label: Int,
-  lowest: Int,
-  highest: Int,
-) {
-  require original.seed == pruned_growth.seed, have_the_same_line(one, other)
-  require identical(original.generation(one.generation.number), one.generation)
-  require identical(pruned_growth.generation(other.generation.number), other.generation)
-  claim one.luck() == other.luck()
-  claim identical(one.fraction(label), other.fraction(label))
-  claim one.whole_number(label, lowest, highest) == other.whole_number(label, lowest, highest)
-  claim identical(one.bell_curve(label), other.bell_curve(label))
-  decreases one.generation.number
-
-  if one.parent() is some(parent) and other.parent() is some(other_parent) {
-    nothing_else_changes_a_luck(
-      original, pruned_growth, parent, other_parent, label, lowest, highest,
-    )
-  }
-}
-
-// Whatever a step does, a trial from before it is just what it was, and one from the generation
-// before it is the whole growth as it stood then.
-pub fn a_trial_goes_back(edit growth: Growth<Int>, answers: [Rewrite<Int>], number: Int) {
-  claim identical(growth.trial((old growth).latest().number), old growth)
-  claim if (old growth).trial(number) is some(was) { identical(growth.trial(number), was) }
-
-  growth.step(site => answers[site.index])
-}
-
 // The rest of this file is only what those proofs need.
 
 // Whether these are right fates, by the answers in a list.
@@ -225,7 +146,7 @@ proof fn parents_wrote_something(fates: [Fate<Int>]) {
   if fates.size > 0 { parents_wrote_something(fates[..fates.size - 1]) }
 }
 
-proof fn cut_writes_nothing(
+proof fn a_rules_cut_writes_nothing(
   tokens: [Token<Int>],
   answers: [Rewrite<Int>],
   fates: [Fate<Int>],
