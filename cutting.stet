@@ -7,8 +7,8 @@ import ./paths { stays_open }
 import ./rewriting { BadWeights, Rewrite, successor }
 import ./sequence { Token }
 import ./steps {
-  Entry, Fate, are_right_fates, cannot_fit, have_answers_of, is_rightly_refused, pruned,
-  pruning_keeps_order, pruning_never_lengthens, written,
+  Entry, Fate, are_right_fates, cannot_fit, have_answers_of, is_rightly_refused,
+  without_empty_branches, dropping_keeps_order, dropping_never_lengthens, written,
 }
 
 // The latest generation has a bracket at `index`, or nothing.
@@ -76,7 +76,7 @@ fn in_place_of<S: Owned + Copy>(take stepped: Stage<S>, current: Generation<S>) 
 // each with the parent, the place and the luck that it had.
 pub spec fn is_cut<S: Owned + Copy>(current: Generation<S>, index: Int, rest: Stage<S>) -> Bool {
   uncut = current.stage()
-  left = pruned(spared(current.tokens(), index, current.tokens().size))
+  left = without_empty_branches(spared(current.tokens(), index, current.tokens().size))
   rest.branching.tokens().size == left.size
     and rest.lucks.size == left.size
     and rest.places.size == left.size

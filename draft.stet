@@ -4,7 +4,7 @@ import ./branching { Branching }
 import ./generation { Stage, are_in_order, has_fresh_places }
 import ./luck { Luck, are_inherited, inherit, places_among }
 import ./sequence { Sequence, Token, depth, depth_change, has_no_empty_branch }
-import ./steps { Entry, overflow_is_final, overflows, pruned, spells_out, stamped }
+import ./steps { Entry, overflow_is_final, overflows, without_empty_branches, spells_out, stamped }
 
 // A generation would have had more symbols and brackets than the limit.
 pub data TooLarge { size_limit: Size }
@@ -24,7 +24,7 @@ pub type Draft<S: Owned + Copy> {
   pub readonly added: ProofOnly<List<Entry<S>>>,
 }
   claim @parents.size == @tokens.size
-  claim spells_out(pruned(@added), @tokens, @parents)
+  claim spells_out(without_empty_branches(@added), @tokens, @parents)
   claim has_no_empty_branch(@tokens)
   claim every index in 0..=@tokens.size { depth(@tokens, index) >= 0 }
   claim every index, token in @tokens { index < @size_limit or token is :open }
@@ -103,7 +103,7 @@ pub fn Draft.finish(take self, before: [Luck]) -> Stage<S> {
   claim are_inherited(result.lucks, result.parents, result.places, before)
   claim has_fresh_places(result)
   claim result.branching.tokens().size <= old @size_limit
-  claim spells_out(pruned(old @added), result.branching.tokens(), result.parents)
+  claim spells_out(without_empty_branches(old @added), result.branching.tokens(), result.parents)
 
   lucks = inherit(@tokens, @parents, before)
   spec places = places_among(@tokens, @parents)

@@ -9,8 +9,8 @@ import ./luck { Luck }
 import ./rewriting
 import ./sequence
 import ./steps {
-  cannot_fit, is_successor, is_rightly_refused, pruned, pruning_keeps_one_parent, spells_out,
-  stamped,
+  cannot_fit, is_successor, is_rightly_refused, without_empty_branches, dropping_keeps_one_parent,
+  spells_out, stamped,
 }
 
 pub type Token<S> = sequence.Token<S>
@@ -38,7 +38,7 @@ pub type Growth<S: Owned + Copy> {
 // more than `size_limit` symbols and brackets. The seed and a symbol's line of descent decide its
 // luck, by which alternatives are picked.
 pub fn Growth.new(start: Sequence<S>, size_limit: Size, seed: Int = 0) -> Growth<S> fails TooLarge {
-  spec left = pruned(stamped(start.tokens, 0))
+  spec left = without_empty_branches(stamped(start.tokens, 0))
 
   claim fails == (left.size > size_limit)
   claim if succeeds { result.size_limit == size_limit and result.seed == seed }
@@ -54,7 +54,7 @@ pub fn Growth.new(start: Sequence<S>, size_limit: Size, seed: Int = 0) -> Growth
   first.add_all(start, parent: 0)
 
   // Users' programs prove this again, and the lemma keeps that short.
-  proof pruning_keeps_one_parent(stamped(start.tokens, 0), 0)
+  proof dropping_keeps_one_parent(stamped(start.tokens, 0), 0)
 
   Growth { history: [first.finish([Luck.of_seed(seed)])], size_limit, seed }
 }

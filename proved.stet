@@ -13,6 +13,6 @@ import ./paths { is_next_above, is_next_ahead, is_next_below, lies_below, stays_
 import ./sequence { Token, depth, has_no_empty_branch }
 import ./steps {
   Entry, Fate, are_right_fates, cannot_fit, has_child, have_answers_of, is_rightly_refused,
-  is_cut_off, is_right_fate, overflow_is_final, overflows, pruned, pruning_adds_nothing,
-  pruning_keeps_children, written,
+  is_cut_off, is_right_fate, overflow_is_final, overflows, without_empty_branches,
+  dropping_adds_nothing, dropping_keeps_children, written,
 }

@@ -10,8 +10,8 @@ import ./paths { is_branch_end }
 import ./sequence { Sequence, Token, depth }
 import ./steps {
   Entry, Fate, allows, are_good_weights, are_right_fates, cannot_fit, may_reach, have_answers_of,
-  is_cut_off, is_successor, overflows, pruned, pruning_keeps_order, stamped, is_rightly_refused,
-  written,
+  is_cut_off, is_successor, overflows, without_empty_branches, dropping_keeps_order, stamped,
+  is_rightly_refused, written,
 }
 
 // What a rule does with a symbol.
@@ -85,7 +85,7 @@ pub fn successor<S: Owned + Copy, E>(
   }
 
   // What was written is in the order of its parents, and dropping brackets leaves it so.
-  proof pruning_keeps_order(written(fates), fates.size)
+  proof dropping_keeps_order(written(fates), fates.size)
   next.finish(current.lucks())
 }
 

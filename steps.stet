@@ -17,7 +17,7 @@ pub spec fn is_successor<S: Owned + Copy, E>(
     fates.size == current.tokens().size
       and are_right_fates(current.tokens(), fates)
       and have_answers_of(current, rules, fates)
-      and spells_out(pruned(written(fates)), next.branching.tokens(), next.parents)
+      and spells_out(without_empty_branches(written(fates)), next.branching.tokens(), next.parents)
   }
 }
 
@@ -151,9 +151,9 @@ pub spec fn spells_out<S>(entries: [Entry<S>], tokens: [Token<S>], parents: [Siz
 }
 
 // The entries without the brackets of the branches that have no symbols.
-pub spec fn pruned<S>(entries: [Entry<S>]) -> [Entry<S>] {
+pub spec fn without_empty_branches<S>(entries: [Entry<S>]) -> [Entry<S>] {
   last = entries.last() else return []
-  before = pruned(entries[..entries.size - 1])
+  before = without_empty_branches(entries[..entries.size - 1])
   if last.token is :close and before.size > 0 and before[before.size - 1].token is :open {
     before[..before.size - 1]
   } else {
@@ -161,7 +161,9 @@ pub spec fn pruned<S>(entries: [Entry<S>]) -> [Entry<S>] {
   }
 }
 
-// Whether something that no pruning can remove lies past the limit.
+// Whether something lies past the limit that can't turn out to be part of an empty branch.
 pub spec fn overflows<S>(entries: [Entry<S>], size_limit: Int) -> Bool {
-  any index, entry in pruned(entries) { index >= size_limit and entry.token is not :open }
+  any index, entry in without_empty_branches(entries) {
+    index >= size_limit and entry.token is not :open
+  }
 }

@@ -12,7 +12,7 @@ proof fn what_the_rule_writes<S: Owned + Copy>(current: Generation<S>, index: In
     if are_right_fates(tokens, fates)
         and have_answers_of(current, site => cut_only(site, index), fates) {
       identical(written(fates), spared(tokens, index, fates.size))
-        and pruned(written(fates)).size <= tokens.size
+        and without_empty_branches(written(fates)).size <= tokens.size
     }
   } by {
     only_the_limb_goes(tokens, index, fates)
@@ -34,9 +34,9 @@ pub proof fn only_the_limb_goes<S: Owned + Copy>(tokens: [Token<S>], cut: Int, f
   }
 
   claim identical(written(fates), spared(tokens, cut, fates.size))
-  claim pruned(written(fates)).size <= tokens.size
+  claim without_empty_branches(written(fates)).size <= tokens.size
 
-  pruning_never_lengthens(written(fates))
+  dropping_never_lengthens(written(fates))
   prove every index, fate in fates { fate.cuts == (index == cut) }
 }
 
@@ -57,7 +57,7 @@ pub proof fn cut_keeps_the_lineage<S: Owned + Copy>(
   claim is_lineage(after) and has_lucks_of(after, seed)
 
   spec tokens = history[last].branching.tokens()
-  pruning_keeps_order(spared(tokens, index, tokens.size), tokens.size)
+  dropping_keeps_order(spared(tokens, index, tokens.size), tokens.size)
   if last > 0 {
     spec before = history[last - 1].branching.tokens()
     prove leads_back(tokens, history[last].parents, before)
@@ -71,7 +71,7 @@ pub proof fn cut_keeps_the_lineage<S: Owned + Copy>(
 // Each token that's left is one from outside the limb.
 pub proof fn spared_lacks_the_limb<S>(tokens: [Token<S>], cut: Int, count: Int) {
   require 0 <= count <= tokens.size
-  claim every entry in pruned(spared(tokens, cut, count)) {
+  claim every entry in without_empty_branches(spared(tokens, cut, count)) {
     0 <= entry.parent < count
       and identical(entry.token, tokens[entry.parent])
       and (entry.parent < cut or not stays_open(tokens, cut, entry.parent + 1))

@@ -14,32 +14,32 @@ pub proof fn overflow_is_final<S>(entries: [Entry<S>], count: Int, size_limit: I
 }
 
 // Dropping empty branches only takes entries away.
-pub proof fn pruning_never_lengthens<S>(entries: [Entry<S>]) {
-  claim pruned(entries).size <= entries.size
+pub proof fn dropping_never_lengthens<S>(entries: [Entry<S>]) {
+  claim without_empty_branches(entries).size <= entries.size
   decreases entries.size
 
-  if entries.size > 0 { pruning_never_lengthens(entries[..entries.size - 1]) }
+  if entries.size > 0 { dropping_never_lengthens(entries[..entries.size - 1]) }
 }
 
 // Each entry that's left has the parent of one that was given.
-pub proof fn pruning_adds_nothing(entries: [Entry<Int>]) {
-  claim every kept in pruned(entries) {
+pub proof fn dropping_adds_nothing(entries: [Entry<Int>]) {
+  claim every kept in without_empty_branches(entries) {
     any entry in entries { entry.parent == kept.parent }
   }
 
   decreases entries.size
 
-  if entries.size > 0 { pruning_adds_nothing(entries[..entries.size - 1]) }
+  if entries.size > 0 { dropping_adds_nothing(entries[..entries.size - 1]) }
 }
 
 // What's left of one parent's entries still has that parent.
-pub proof fn pruning_keeps_one_parent<S>(entries: [Entry<S>], parent: Int) {
+pub proof fn dropping_keeps_one_parent<S>(entries: [Entry<S>], parent: Int) {
   require every entry in entries { entry.parent == parent }
-  claim every entry in pruned(entries) { entry.parent == parent }
+  claim every entry in without_empty_branches(entries) { entry.parent == parent }
   decreases entries.size
 
   if entries.size > 0 {
-    pruning_keeps_one_parent(entries[..entries.size - 1], parent)
+    dropping_keeps_one_parent(entries[..entries.size - 1], parent)
   }
 }
 
@@ -50,13 +50,13 @@ pub spec fn follow_parents<S>(entries: [Entry<S>], count: Int) -> Bool {
   }
 }
 
-pub proof fn pruning_keeps_order<S>(entries: [Entry<S>], count: Int) {
+pub proof fn dropping_keeps_order<S>(entries: [Entry<S>], count: Int) {
   require follow_parents(entries, count)
-  claim follow_parents(pruned(entries), count)
+  claim follow_parents(without_empty_branches(entries), count)
   decreases entries.size
 
   if entries.last() is some(last) {
-    pruning_keeps_order(entries[..entries.size - 1], last.parent + 1)
+    dropping_keeps_order(entries[..entries.size - 1], last.parent + 1)
   }
 }
 
@@ -68,11 +68,12 @@ pub spec fn has_child(entries: [Entry<Int>], parent: Int, symbol: Int) -> Bool {
 }
 
 // No symbol is dropped with the brackets.
-pub proof fn pruning_keeps_children(entries: [Entry<Int>], parent: Int, symbol: Int) {
-  claim has_child(pruned(entries), parent, symbol) == has_child(entries, parent, symbol)
+pub proof fn dropping_keeps_children(entries: [Entry<Int>], parent: Int, symbol: Int) {
+  claim has_child(without_empty_branches(entries), parent, symbol)
+    == has_child(entries, parent, symbol)
   decreases entries.size
 
   if entries.size > 0 {
-    pruning_keeps_children(entries[..entries.size - 1], parent, symbol)
+    dropping_keeps_children(entries[..entries.size - 1], parent, symbol)
   }
 }

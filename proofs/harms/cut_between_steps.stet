@@ -23,7 +23,7 @@ pub fn a_cut_between_steps_leaves_what_a_step_would(
           fates,
         ) {
       identical(written(fates), spared(tokens, cut, fates.size))
-        and pruned(written(fates)).size <= tokens.size
+        and without_empty_branches(written(fates)).size <= tokens.size
     }
   } by {
     only_the_limb_goes(tokens, cut, fates)
@@ -70,7 +70,7 @@ pub fn a_cut_between_steps_spares_the_rest(edit growth: Growth<Int>, cut: Size, 
   growth.cut(cut)
   proof if tokens.get(index) is some(:symbol(symbol)) {
     spared_has_the_rest(tokens, cut, tokens.size, index, symbol)
-    pruning_keeps_children(spared(tokens, cut, tokens.size), index, symbol)
+    dropping_keeps_children(spared(tokens, cut, tokens.size), index, symbol)
   }
 }
 
@@ -121,9 +121,9 @@ proof fn spared_has_the_rest(tokens: [Token<Int>], cut: Int, count: Int, index: 
   if index < count - 1 { spared_has_the_rest(tokens, cut, count - 1, index, symbol) }
 }
 
-// Up to the cut there's nothing to prune, and after it pruning stops at the last symbol.
+// Up to the cut there's no empty branch, and after it the dropping stops at the last symbol.
 proof fn spared_keeps_the_front(tokens: [Token<Int>], cut: Int, count: Int) {
-  spec left = pruned(spared(tokens, cut, count))
+  spec left = without_empty_branches(spared(tokens, cut, count))
 
   require 0 <= count <= tokens.size, has_no_empty_branch(tokens)
 

@@ -30,11 +30,11 @@ pub fn a_rules_cut_spares_the_rest(
   growth.step(site => answers[site.index])
   prove every fates: List<Fate<Int>> {
     if fates.size == tokens.size and follow(tokens, answers, fates) {
-      has_child(pruned(written(fates)), index, symbol)
+      has_child(without_empty_branches(written(fates)), index, symbol)
     }
   } by {
     stays_where_nothing_cuts(tokens, answers, fates, index)
-    pruning_keeps_children(written(fates), index, symbol)
+    dropping_keeps_children(written(fates), index, symbol)
     children_are_written(fates, index, symbol)
   }
 }
@@ -60,13 +60,13 @@ pub fn nothing_outlives_a_rules_cut(
   growth.step(site => answers[site.index])
   prove every fates: List<Fate<Int>> {
     if fates.size == tokens.size and follow(tokens, answers, fates) {
-      every entry in pruned(written(fates)) {
+      every entry in without_empty_branches(written(fates)) {
         0 <= entry.parent < fates.size and fates[entry.parent].tokens.size > 0
       }
     }
   } by {
     parents_wrote_something(fates)
-    pruning_adds_nothing(written(fates))
+    dropping_adds_nothing(written(fates))
   }
 
   prove every fates: List<Fate<Int>> {
@@ -103,9 +103,11 @@ pub fn what_fits_is_never_refused(
       if all.size == tokens.size
           and follow(tokens, answers, all)
           and follow(tokens, answers, front) {
-        (front.size < all.size or pruned(written(front)).size == pruned(written(all)).size)
+        (front.size < all.size
+            or without_empty_branches(written(front)).size
+              == without_empty_branches(written(all)).size)
           and (not overflows(written(front), growth.size_limit)
-            or pruned(written(all)).size > growth.size_limit)
+            or without_empty_branches(written(all)).size > growth.size_limit)
       }
     }
   } by {
@@ -186,8 +188,10 @@ proof fn plain_answers_decide_the_size(
 ) {
   require all.size == tokens.size, follow(tokens, answers, all), follow(tokens, answers, front)
   require every answer in answers { answer is not :one_of(_) }
-  claim front.size < all.size or pruned(written(front)).size == pruned(written(all)).size
-  claim not overflows(written(front), size_limit) or pruned(written(all)).size > size_limit
+  claim front.size < all.size
+    or without_empty_branches(written(front)).size == without_empty_branches(written(all)).size
+  claim not overflows(written(front), size_limit)
+    or without_empty_branches(written(all)).size > size_limit
 
   same_fates_write_the_same(all, front)
   if overflows(written(front), size_limit) {
