@@ -16,9 +16,14 @@ pub type Branching<S: Owned + Copy> {
   // For each token, the index of its neighbor toward the root, or `no_symbol`.
   below: List<Int>,
 
-  // For each token, and for the end, where a walk toward the tips can skip to. From an opening
-  // bracket, that's just past its branch and any that directly follow. From anywhere else, it's the
-  // bracket that closes the branch, or on the main axis, the number of tokens.
+  // For each token, and for the end, where a walk toward the tips can skip to. There are two kinds
+  // of link, and each has a function that reads it:
+  // - `past_branches` goes from an opening bracket to just past its branch, and any that directly
+  //   follow.
+  // - `branch_end` goes from anywhere else to the bracket that closes the branch, or on the main
+  //   axis, to the number of tokens.
+  // No token needs both, so they share a list. A second would add 8 bytes to the history for each
+  // token, and time to each step.
   skips: List<Size>,
 }
   claim has_no_empty_branch(@sequence.tokens)
@@ -72,6 +77,7 @@ fn find_skips<S>(tokens: [Token<S>]) -> List<Size> {
     invariant skips.size == tokens.size + 1
       and every at in index..=tokens.size { is_skip(tokens, at, skips[at]) }
 
+    // No branch opens where `past_branches` stops, so the link there is to the end of this one.
     end = skips[past_branches(tokens, skips, index + 1)]
     skips[index] = match tokens[index] {
       :symbol(_) => end
@@ -127,23 +133,24 @@ pub fn Branching.toward_tips(self, index: Size, is_wanted: fn(S) -> Bool) -> Lis
     result.has(tip) == is_next_above(@tokens(), index, tip, is_wanted)
   }
 
+  end = @branch_end(index)
   var found = List<Size>(), at = index + 1
-  while at < @skips[index] {
-    invariant index < at <= @skips[index]
+  while at < end {
+    invariant index < at <= end
     invariant every tip: Size {
       found.has(tip) == (tip < at and is_next_above(@tokens(), index, tip, is_wanted))
     }
 
     invariant every other in index + 1..at {
-      if is_wanted_at(@tokens(), other, is_wanted) { @skips[other] <= at }
+      if is_wanted_at(@tokens(), other, is_wanted) { @branch_end(other) <= at }
     }
 
     if @tokens()[at] is :symbol(symbol) and is_wanted(symbol) {
       // No wanted symbol is in the way of this one, and it's in the way of the rest of its branch.
-      proof only_the_first_is_next(@tokens(), @skips, index, at, is_wanted)
+      proof only_the_first_is_next(self, index, at, is_wanted)
 
       found.push(at)
-      at = @skips[at]
+      at = @branch_end(at)
     } else {
       at += 1
     }
