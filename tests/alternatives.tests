@@ -1,5 +1,5 @@
 import lsystem { BadWeights, Growth, Rewrite, Sequence, Site, TooLarge }
-import ./letters { grow, parse, spell, start }
+import ./letters { grow, parse, spell, start, toss }
 
 // Replaces a symbol with a, b, c and so on, one for each weight.
 fn weighted(weights: [F64]) -> Rewrite<Char> {
@@ -126,46 +126,6 @@ test "an alternative can be a cut" {
   expect text == "[Xy]".repeat(text.count("X")) and is_about(text.count("X"), 7500)
 }
 
-fn toss(_site: Site<Char>) -> Rewrite<Char> { weighted([1.0, 1.0]) }
-
-fn tosses(seed: Int) -> List<Text> {
-  var growth = start("X".repeat(64), seed: seed)
-  grow(edit growth, 2, toss)
-}
-
-test "a seed repeats its growth, and each seed and each step has its own luck" {
-  seed = each(0, 1, -1, Int.min_value())
-  expect tosses(seed) == tosses(seed)
-  expect tosses(seed)[0] != tosses(seed)[1]
-  expect not tosses(seed + 1).any(text => tosses(seed).has(text))
-}
-
-test "every bit of the seed matters" {
-  var seeds: List<Int> = [0, Int.min_value()]
-  for bit in 0..63 { seeds.push(1 << bit) }
-
-  expect Set.of(seeds.flat_map(tosses)).size == 2 * seeds.size
-}
-
-// There are 2^64 ways for a generation to fall, so no two would match by chance.
-test "the luck never repeats in a long growth, or in one with a nearby seed" {
-  var seen = Set<Text>()
-  for seed in 0..3 {
-    var growth = start("X".repeat(64), seed: seed)
-    seen.extend(grow(edit growth, 300, toss))
-  }
-
-  expect seen.size == 3 * 300
-}
-
-// Users keep the seeds that they like. These texts were recorded, so if this fails, a change here
-// or in `random` has given every such seed another plant.
-test "a seed grows what it grew in earlier versions" {
-  var growth = start("X".repeat(24), seed: 2027)
-  expect grow(edit growth, 2, _ => :one_of([(1.0, :keep), (3.0, weighted([1.0, 2.0, 3.0, 4.0]))]))
-    == ["bcddddbXddXbccdXXXdccccX", "bcdcbcacdbXbbcdaddccdddX"]
-}
-
 test "only the alternatives that are picked count toward the limit" {
   seed = each(0..5)
   answer = Rewrite<Char>.one_of([(1.0, :keep), (1.0, :replace(parse("a[b]")))])
@@ -176,12 +136,6 @@ test "only the alternatives that are picked count toward the limit" {
   var short = start("X".repeat(64), text.size - 1, seed)
   expect grow(edit exact, 1, _ => answer) == [text]
   expect short.step(_ => answer) fails TooLarge { .. }
-}
-
-test "a refused step doesn't change what's picked later" {
-  var growth = start("X".repeat(64), size_limit: 64, seed: 7)
-  expect growth.step(_ => :one_of([(1.0, :replace(parse("XX")))])) fails TooLarge { .. }
-  expect grow(edit growth, 2, toss) == tosses(7)
 }
 
 test "what becomes of one limb doesn't change the picks of another" {

@@ -45,3 +45,8 @@ pub fn grow(
 
   texts
 }
+
+// The rule that replaces any symbol with a or b, as by the toss of a coin.
+pub fn toss(_site: Site<Char>) -> Rewrite<Char> {
+  :one_of([(1.0, :replace(parse("a"))), (1.0, :replace(parse("b")))])
+}

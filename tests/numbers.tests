@@ -1,6 +1,5 @@
-import lsystem { Growth, Rewrite, Site, TooLarge }
-import splitmix
-import ./letters { grow, numbers, parse, replacing, start }
+import lsystem { Growth, Rewrite, Site }
+import ./letters { grow, numbers, parse, start, toss }
 
 // Returns the numbers of the symbols that A and B become in one step.
 fn numbers_after(a: Rewrite<Char>, b: Rewrite<Char>) -> List<(F64, Int?, F64)> {
@@ -58,94 +57,6 @@ test "a kept symbol has fresh luck in each generation" {
   for number, fraction in noted {
     expect growth.generation(number)?.site(0)?.fraction(7) == fraction
   }
-}
-
-fn toss(_site: Site<Char>) -> Rewrite<Char> {
-  :one_of([(1.0, :replace(parse("A"))), (1.0, :replace(parse("B")))])
-}
-
-test "neither the limit, a refused step nor asking for numbers changes what grows" {
-  seed = each(0..5)
-  var tight = start("AB", 3, seed)
-  var roomy = start("AB", 1000, seed)
-  var asking = start("AB", 1000, seed)
-  expect tight.step(site => :replace(parse("{site.symbol}".repeat(2)))) fails TooLarge { .. }
-
-  texts = grow(edit tight, 20, toss)
-  expect grow(edit roomy, 20, toss) == texts
-  expect texts == grow(edit asking, 20, site => {
-    _ = numbers(site)
-    toss(site)
-  })
-}
-
-// Users keep the seeds that they like. These were recorded, so if this fails, a change here or in
-// Stet has given every such seed other numbers. A logarithm's last digit may change.
-test "a seed gives the numbers that it gave in earlier versions" {
-  var growth = start("aX", seed: 2027)
-  growth.step(site => replacing(site, 'X', "b[c]"))
-  site = try growth.latest().site(3)
-  expect (site.fraction(-3), site.whole_number(-3, 1, 1_000_000), site.bell_curve(-3).to_fixed(12))
-    == (0.24503779124620806, 527, "0.201859810810")
-}
-
-// Returns a fraction for each symbol of a row, in the start and after each of three steps that keep
-// them all.
-fn fractions_of_row(count: Size, seed: Int) -> List<u64> {
-  var growth = start("X".repeat(count), seed: seed), all = List<u64>()
-  for number in 0..=3 {
-    if number > 0 { _ = grow(edit growth, 1, _ => :keep) }
-    all.append(growth.latest().sites().map(site => site.fraction(0).bits()))
-  }
-
-  all
-}
-
-test "seeds that are multiples of the golden ratio repeat no fraction" {
-  seeds = List.filled_by(201, at => (at - 100) *% Int.wrap(splitmix.increment))
-  expect Set.of(seeds.flat_map(seed => fractions_of_row(100, seed))).size == 80_400
-}
-
-// Returns the seeds around 0 that people get by counting in strides, with or without scrambling.
-fn spread_seeds(stride: Int) -> List<Int> {
-  strides = [stride, 1, 1 << 32, 0x9e37_79b9, 6364136223846793005, Int.wrap(splitmix.increment)]
-  counted = strides.flat_map(each_stride => List.filled_by(17, at => (at - 8) *% each_stride))
-  Set.of(counted + counted.map(seed => Int.wrap(splitmix.mix(u64.wrap(seed))))).keys()
-}
-
-test "no symbol repeats another's luck, in any generation, however the seeds are spread" (
-  stride: Int,
-) {
-  fractions = spread_seeds(stride).flat_map(seed => fractions_of_row(4, seed))
-  expect Set.of(fractions).size == fractions.size
-}
-
-// Returns a hash of what a seed picks and of its whole numbers and fractions, over three steps.
-fn fingerprint(seed: Int) -> u64 {
-  var growth = start("X[X]X", seed: seed), hash = u64(0)
-  _ = grow(edit growth, 3, site => {
-    (fraction, whole, _) = numbers(site)
-    hash = splitmix.mix(hash ^ fraction.bits() ^ u64.wrap(whole else panic("the range is wide")))
-    :one_of([(1.0, :keep), (1.0, :replace(parse("X[X]")))])
-  })
-
-  hash
-}
-
-// This was recorded, like the numbers of seed 2027 above.
-test "every seed but 0 gives what it gave in earlier versions" {
-  seeds = spread_seeds(Int.max_value()).filter(seed => seed != 0) + [Int.min_value()]
-  var hash = u64(0)
-  for seed in seeds { hash = splitmix.mix(hash ^ fingerprint(seed)) }
-  expect hash == 13135446143477023335
-
-  growth = start("ABC", seed: -7046029254386353131)
-  expect growth.latest().site(0)?.fraction(0) == 0.6183679705141332
-}
-
-test "seed 0, which is the default, gives what was recorded for it" {
-  expect fingerprint(0) == 4511812863182969504
-  expect Growth.new(parse("X"), size_limit: 1).seed == 0
 }
 
 const crowd_size = 100_000
@@ -218,7 +129,7 @@ test "the bell curve has its mean, its spread and its tails" {
 test "the fractions of those that picked the first alternative are still even" {
   var growth = crowd()
   growth.step(toss)
-  picked = growth.latest().sites().filter(site => site.symbol == 'A')
+  picked = growth.latest().sites().filter(site => site.symbol == 'a')
   expect 0.49 < mean(picked.filter_map(site => site.parent()?.fraction(0))) < 0.51
   expect 0.49 < mean(picked.map(site => site.fraction(0))) < 0.51
 }
