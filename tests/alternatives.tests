@@ -1,54 +1,44 @@
 import lsystem { BadWeights, Growth, Rewrite, Sequence, Site, TooLarge }
 import ./letters { grow, parse, spell, start, toss }
-
-// Replaces a symbol with a, b, c and so on, one for each weight.
-fn weighted(weights: [F64]) -> Rewrite<Char> {
-  :one_of(List.filled_by(weights.size, at => (weights[at], :replace(parse("abcd"[at..at + 1])))))
-}
-
-// Returns what 10,000 symbols become.
-fn sample(rewrite: Rewrite<Char>) -> Text {
-  var growth = start("X".repeat(10_000), size_limit: 10_000)
-  grow(edit growth, 1, _ => rewrite)[0]
-}
-
-// A count's standard deviation is at most 50, so this allows four of them.
-fn is_about(count: Int, expected: Int) -> Bool { (count - expected).abs() <= 200 }
-
-test "alternatives are picked in proportion to their weights" {
-  scale = each(1.0, 1e-200, 1e200)
-  text = sample(weighted([scale, 0.0, 3.0 * scale, 6.0 * scale]))
-  expect is_about(text.count("a"), 1000) and is_about(text.count("c"), 3000)
-  expect is_about(text.count("d"), 6000) and text.count("b") == 0
-}
+import ./sampling { is_share }
 
 // Replaces a symbol with the position of the weight that's picked.
 fn numbered(weights: [F64]) -> Rewrite<Int> {
   :one_of(List.filled_by(weights.size, at => (weights[at], :replace(Sequence<Int>([at])))))
 }
 
-fn zeros(count: Size) -> Growth<Int> {
-  Growth.new(Sequence(List<Int>.filled(count, 0)), size_limit: count) catch e { panic("{e}") }
+const blank = -1  // This symbol is no weight's position.
+
+fn blanks(count: Size) -> Growth<Int> {
+  Growth.new(Sequence(List<Int>.filled(count, blank)), size_limit: count) catch e { panic("{e}") }
 }
 
-// Returns the position that each of `count` symbols picks.
-fn picks(weights: [F64], count: Size) -> List<Int> {
-  var growth = zeros(count)
-  growth.step(_ => numbered(weights)) catch e { panic("{e}") }
+// Returns what `count` blanks become, if each is given this answer.
+fn sample(answer: Rewrite<Int>, count: Size) -> List<Int> {
+  var growth = blanks(count)
+  growth.step(_ => answer) catch e { panic("{e}") }
+  expect growth.latest().sites().size == count
   growth.latest().sites().map(site => site.symbol)
 }
 
-// Whether `count` is within four standard deviations of that share of the draws.
-fn is_share(count: Int, draws: Int, share: F64) -> Bool {
-  (F64(count) - F64(draws) * share).abs() <= 4.0 * (F64(draws) * share * (1.0 - share)).sqrt()
+fn picks(weights: [F64], count: Size) -> List<Int> { sample(numbered(weights), count) }
+
+// Whether a symbol makes up about this share of a sample.
+fn has_share(symbols: [Int], symbol: Int, share: F64) -> Bool {
+  is_share(symbols.count(other => other == symbol), symbols.size, share)
+}
+
+test "alternatives are picked in proportion to their weights" {
+  scale = each(1.0, 1e-200, 1e200)
+  picked = picks([scale, 0.0, 3.0 * scale, 6.0 * scale], 10_000)
+  expect has_share(picked, 0, 0.1) and has_share(picked, 2, 0.3) and has_share(picked, 3, 0.6)
+  expect not picked.has(1)
 }
 
 test "each of many alternatives gets its share" {
   weights = List.filled_by(each(5, 9, 20), at => F64(1 + at % 7))
   picked = picks(weights, 10_000)
-  for at, weight in weights {
-    expect is_share(picked.count(pick => pick == at), picked.size, weight / weights.sum())
-  }
+  for at, weight in weights { expect has_share(picked, at, weight / weights.sum()) }
 }
 
 test "the only alternative with any weight is picked, wherever it stands in a long list" {
@@ -58,11 +48,11 @@ test "the only alternative with any weight is picked, wherever it stands in a lo
 }
 
 test "a rare alternative is neither lost nor rounded up" {
-  expect is_share(picks([0.999, 0.001], 50_000).count(pick => pick == 1), 50_000, 0.001)
+  expect has_share(picks([0.999, 0.001], 50_000), 1, 0.001)
 }
 
 test "equal weights get equal shares, even if they're the smallest that there are" {
-  expect is_share(picks([5e-324, 5e-324], 10_000).count(pick => pick == 0), 10_000, 0.5)
+  expect has_share(picks([5e-324, 5e-324], 10_000), 0, 0.5)
 }
 
 // Halving and doubling these weights is exact, so their proportions are the same at every scale,
@@ -92,29 +82,24 @@ test "one symbol's pick says nothing about a later one's" {
 }
 
 test "an alternative can have alternatives of its own" {
-  text = sample(:one_of([(1.0, :keep), (1.0, weighted([1.0, 4.0]))]))
-  expect is_about(text.count("X"), 5000) and is_about(text.count("a"), 1000)
-  expect is_about(text.count("b"), 4000)
+  picked = sample(:one_of([(1.0, :keep), (1.0, numbered([1.0, 4.0]))]), 10_000)
+  expect has_share(picked, blank, 0.5) and has_share(picked, 0, 0.1) and has_share(picked, 1, 0.4)
 }
 
 test "each level of nesting is picked independently" {
-  var nested = Rewrite<Int>.replace(Sequence<Int>([6])), growth = zeros(20_000)
+  var nested = Rewrite<Int>.replace(Sequence<Int>([6]))
   for level in reverse 0..6 {
     nested = :one_of([(1.0, :replace(Sequence<Int>([level]))), (1.0, nested)])
   }
 
-  growth.step(_ => nested)
-  for level in 0..6 {
-    stopped = growth.latest().sites().count(site => site.symbol == level)
-    expect is_share(stopped, 20_000, 0.5.powi(level + 1))
-  }
+  stops = sample(nested, 20_000)
+  for level in 0..6 { expect has_share(stops, level, 0.5.powi(level + 1)) }
 }
 
 test "alternatives may nest deeply" {
-  var nested = numbered([0.0, 1.0]), growth = zeros(1)
+  var nested = numbered([0.0, 1.0])
   for _ in 0..200 { nested = :one_of([(0.0, :cut), (1.0, nested)]) }
-  growth.step(_ => nested)
-  expect "{growth.latest()}" == "1"
+  expect sample(nested, 1) == [1]
 }
 
 test "an alternative can be a cut" {
@@ -123,7 +108,7 @@ test "an alternative can be a cut" {
     if site.symbol == 'X' { :one_of([(1.0, :cut), (3.0, :keep)]) } else { :keep }
   }) else panic("one step gives one text")
 
-  expect text == "[Xy]".repeat(text.count("X")) and is_about(text.count("X"), 7500)
+  expect text == "[Xy]".repeat(text.count("X")) and is_share(text.count("X"), 10_000, 0.75)
 }
 
 test "only the alternatives that are picked count toward the limit" {
@@ -165,7 +150,7 @@ test "weights that can't be picked from are refused, and nothing changes" {
   for weights in cases {
     var growth = start("a[X]")
     expect growth.step(site => if site.symbol == 'X' {
-      weighted(weights)
+      :one_of(weights.map(weight => (weight, :replace(parse("b")))))
     } else {
       :keep
     }) fails BadWeights { index: 2, .. }
@@ -178,7 +163,7 @@ test "weights that can't be picked from are refused, and nothing changes" {
 
 // Returns the index and the weights that a step is refused for. They're text, so that NaN compares.
 fn refusal(rewrite: Rewrite<Int>) -> Text {
-  var growth = zeros(3)
+  var growth = blanks(3)
   growth.step(site => if site.index == 1 { rewrite } else { :keep }) catch BadWeights(bad) {
     return "{bad.index}: {bad.weights}"
   }

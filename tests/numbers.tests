@@ -1,5 +1,6 @@
 import lsystem { Growth, Rewrite, Site }
 import ./letters { grow, numbers, parse, start, toss }
+import ./sampling { has_mean, is_share }
 
 // Returns the numbers of the symbols that A and B become in one step.
 fn numbers_after(a: Rewrite<Char>, b: Rewrite<Char>) -> List<(F64, Int?, F64)> {
@@ -63,14 +64,16 @@ const crowd_size = 100_000
 
 fn crowd(seed: Int = 0) -> Growth<Char> { start("X".repeat(crowd_size), crowd_size, seed) }
 
-fn mean(values: [F64]) -> F64 { values.sum() / F64(values.size) }
+// Numbers that are evenly spread from 0 to 1 have a variance of a twelfth.
+fn has_even_mean(fractions: [F64]) -> Bool { has_mean(fractions, 0.5, variance: 1.0 / 12.0) }
 
 test "fractions are evenly spread" {
   growth = crowd()
   fractions = growth.latest().sites().map(site => site.fraction(0))
-  expect 0.49 < mean(fractions) < 0.51 and fractions.all(fraction => 0.0 <= fraction < 1.0)
+  expect has_even_mean(fractions) and fractions.all(fraction => 0.0 <= fraction < 1.0)
   for tenth in 0..10 {
-    expect 9600 <= fractions.count(fraction => (fraction * 10.0).floor() == F64(tenth)) <= 10_400
+    count = fractions.count(fraction => (fraction * 10.0).floor() == F64(tenth))
+    expect is_share(count, crowd_size, 0.1)
   }
 }
 
@@ -79,7 +82,7 @@ test "whole numbers are evenly spread, and include both bounds" {
   lowest = each(1, -3, Int.min_value(), Int.max_value() - 5)
   rolls = growth.latest().sites().map(site => site.whole_number(0, lowest, lowest + 5))
   for above in 0..6 {
-    expect 15_900 <= rolls.count(roll => roll == lowest + above) <= 17_400
+    expect is_share(rolls.count(roll => roll == lowest + above), crowd_size, 1.0 / 6.0)
   }
 }
 
@@ -105,33 +108,42 @@ test "the widest ranges are evenly spread too" {
   growth = crowd()
   sites = growth.latest().sites()
   all = sites.filter_map(site => site.whole_number(0, Int.min_value(), Int.max_value()))
-  expect 49_000 <= all.count(number => number < 0) <= 51_000
-  expect 49_000 <= all.count(number => number % 2 == 0) <= 51_000
+  expect is_share(all.count(number => number < 0), crowd_size, 0.5)
+  expect is_share(all.count(number => number % 2 == 0), crowd_size, 0.5)
 
   // In this range, a remainder of 64 bits would favor the lowest third, and a product every third
   // number.
   most = sites.filter_map(site => site.whole_number(0, -(1 << 62), Int.max_value()))
-  expect 32_700 <= most.count(number => number < 0) <= 34_000
+  expect is_share(most.count(number => number < 0), crowd_size, 1.0 / 3.0)
   for rest in 0..3 {
-    expect 32_700 <= most.count(number => number.floor_mod(3) == rest) <= 34_000
+    expect is_share(most.count(number => number.floor_mod(3) == rest), crowd_size, 1.0 / 3.0)
   }
 }
 
 test "the bell curve has its mean, its spread and its tails" {
   growth = crowd()
   values = growth.latest().sites().map(site => site.bell_curve(0))
-  expect 67_000 <= values.count(value => -1.0 < value < 1.0) <= 69_500
-  expect mean(values).abs() < 0.013 and 0.98 < mean(values.map(value => value * value)) < 1.02
-  expect 90 <= values.count(value => value > 3.0) <= 180
-  expect 90 <= values.count(value => value < -3.0) <= 180
+
+  // The square of such a number has a mean of 1, and a variance of 2.
+  expect has_mean(values, 0.0, variance: 1.0)
+  expect has_mean(values.map(value => value * value), 1.0, variance: 2.0)
+
+  // These shares of the curve lie within 1 of its middle, and beyond 3 on each side. A tail
+  // has so few that four deviations would let it be off by more than a third.
+  middle = 0.6827
+  tail = 0.00135
+  expect is_share(values.count(value => -1.0 < value < 1.0), crowd_size, middle)
+  expect is_share(values.count(value => value > 3.0), crowd_size, tail, deviations: 3.5)
+  expect is_share(values.count(value => value < -3.0), crowd_size, tail, deviations: 3.5)
 }
 
 test "the fractions of those that picked the first alternative are still even" {
   var growth = crowd()
   growth.step(toss)
   picked = growth.latest().sites().filter(site => site.symbol == 'a')
-  expect 0.49 < mean(picked.filter_map(site => site.parent()?.fraction(0))) < 0.51
-  expect 0.49 < mean(picked.map(site => site.fraction(0))) < 0.51
+  expect is_share(picked.size, crowd_size, 0.5)
+  expect has_even_mean(picked.filter_map(site => site.parent()?.fraction(0)))
+  expect has_even_mean(picked.map(site => site.fraction(0)))
 }
 
 // Each of these is like the toss of a coin. The bell curve's sign and size come from different
@@ -160,15 +172,15 @@ fn family_coins(seed: Int, count: Size) -> List<List<Bool>> {
   })
 }
 
-// Two fair coins agree 2,000 times in 4,000, with a standard deviation of 32. There are over 2,000
-// pairs, so this allows five of those.
+// Two unrelated coins agree half of the time. There are over 2,000 pairs, so this allows five
+// standard deviations.
 test "symbols, labels, kinds, seeds and picks are all unrelated" {
   var both = family_coins(seed: 0, count: 4000)
   for at, row in family_coins(seed: 1, count: 4000) { both[at].extend(row) }
 
   for first in 0..both[0].size {
     for second in 0..first {
-      expect 1840 <= both.count(row => row[first] == row[second]) <= 2160
+      expect is_share(both.count(row => row[first] == row[second]), both.size, 0.5, deviations: 5.0)
     }
   }
 }
