@@ -1,5 +1,5 @@
 import lsystem { Generation, Growth, Rewrite, Site }
-import ./letters { grow, parse, replacing, start }
+import ./letters { descendants, grow, parse, replacing, start }
 
 // Returns each symbol with the index of its parent, as in "a<0 b<2".
 fn parents(generation: Generation<Char>) -> Text {
@@ -64,12 +64,6 @@ test "a rule can ask where its symbol came from" {
   growth.step(_ => :replace(parse("x")))
   expect grow(edit growth, 1, site => if site.parent()?.symbol == 'B' { :cut } else { :keep })
     == ["x"]
-}
-
-// Returns the indexes of the descendants of the symbol at `index` in generation `own`.
-fn descendants(growth: Growth<Char>, own: Int, index: Int, number: Int) -> List<Int>? {
-  site = growth.generation(own)?.site(index) else panic("there's a symbol there")
-  (try site.descendants(number)).map(descendant => Int(descendant.index))
 }
 
 test "descendants come in order, and a line that has died out differs from a wrong generation" {

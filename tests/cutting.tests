@@ -1,7 +1,7 @@
 // Cuts between steps. Those that rules make are in pruning.tests.
 
 import lsystem { Growth, NoSymbol, Rewrite, Sequence, Site, TooLarge }
-import ./letters { grow, numbers, parse, replacing, spell, start }
+import ./letters { descendants, grow, numbers, parse, replacing, spell, start }
 
 // Returns a growth after one step that keeps everything.
 fn kept(text: Str) -> Growth<Char> {
@@ -85,18 +85,16 @@ test "brackets that are given as symbols stay symbols, and make no branch" {
 
 fn lengthen(site: Site<Char>) -> Rewrite<Char> { replacing(site, 'B', "DE") }
 
-// Returns the positions in generation 1 of what came from an index of the start.
-fn children(growth: Growth<Char>, index: Int) -> List<Int>? {
-  (try growth.generation(0)?.site(index)?.descendants(1)).map(site => Int(site.index))
-}
-
 test "what's removed is nobody's descendant" {
   var growth = start("A[B]C")
   expect grow(edit growth, 1, lengthen) == ["A[DE]C"]
   growth.cut(3)
-  expect spell(growth.latest()) == "A[D]C" and children(growth, 2) == [2]
+  expect spell(growth.latest()) == "A[D]C"
+  expect descendants(growth, own: 0, index: 2, number: 1) == [2]
   growth.cut(2)
-  expect spell(growth.latest()) == "AC" and children(growth, 2) == [] and children(growth, 4) == [1]
+  expect spell(growth.latest()) == "AC"
+  expect descendants(growth, own: 0, index: 2, number: 1) == []
+  expect descendants(growth, own: 0, index: 4, number: 1) == [1]
 }
 
 test "a trial has a cut only if it's taken afterward, from that generation or a later one" {
@@ -200,5 +198,6 @@ test "a trial of a cut start can be cut again, and the original keeps its descen
   expect (try trial.latest().site(0)).parent() is none
 
   spared = try original.generation(0)?.site(1)
-  expect spared.symbol == 'C' and children(original, 1) == [2, 3]
+  expect spared.symbol == 'C'
+  expect descendants(original, own: 0, index: 1, number: 1) == [2, 3]
 }

@@ -50,3 +50,9 @@ pub fn grow(
 pub fn toss(_site: Site<Char>) -> Rewrite<Char> {
   :one_of([(1.0, :replace(parse("a"))), (1.0, :replace(parse("b")))])
 }
+
+// Returns the indexes in generation `number` of what came from `index` in generation `own`.
+pub fn descendants(growth: Growth<Char>, own: Int, index: Int, number: Int) -> List<Int>? {
+  site = growth.generation(own)?.site(index) else panic("there's a symbol there")
+  (try site.descendants(number)).map(descendant => Int(descendant.index))
+}
