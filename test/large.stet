@@ -2,6 +2,25 @@
 
 import lsystem { Growth, Rewrite, Sequence, Site, TooLarge }
 
+fn check(holds: Bool, what: Str) {
+  if not holds { panic("it's false that {what}") }
+}
+
+const time_limit = 10s
+
+data Deadline { job: Str, end: MonotonicTime }
+
+fn Deadline.check(self) {
+  check(Clock.monotonic() < @end, "{@job} took under {time_limit}")
+}
+
+// Checks the time when the work ends. The work is given the deadline, so that it can check sooner.
+fn timed<E>(job: Str, work: fn(Deadline) fails E) {
+  deadline = Deadline { job, end: Clock.monotonic() + time_limit }
+  work(deadline)
+  deadline.check()
+}
+
 type Part = bud | stem(Int)
 
 // Each bud forks in two, and each stem counts the stems between it and the root.
@@ -10,10 +29,6 @@ fn fork(site: Site<Part>) -> Rewrite<Part> {
 
   height = if site.toward_root()?.symbol is some(:stem(below)) { below + 1 } else { 0 }
   :replace(Sequence<Part>([:stem(height)]).branch([:bud]).then([:bud]))
-}
-
-fn check(holds: Bool, what: Str) {
-  if not holds { panic("it's false that {what}") }
 }
 
 fn grow_wide(steps: Int) {
@@ -72,7 +87,6 @@ fn choose_deep(levels: Int) {
 
 // Each symbol doubles, and is then asked for its two.
 fn find_descendants(count: Size) {
-  began = Clock.monotonic()
   var growth = Growth.new(Sequence(List.filled_by(count, at => at)), size_limit: 2 * count)
   growth.step(site => :replace(Sequence([site.symbol, site.symbol])))
 
@@ -84,8 +98,6 @@ fn find_descendants(count: Size) {
       "a symbol's descendants are its own two",
     )
   }
-
-  check(Clock.monotonic() - began < 10s, "finding all the descendants took under 10 seconds")
 }
 
 fn toss(site: Site<F64>) -> Rewrite<F64> {
@@ -95,10 +107,8 @@ fn toss(site: Site<F64>) -> Rewrite<F64> {
 
 // Each symbol asks for a fraction and picks in every step. A trial then regrows the last ten.
 fn grow_old(count: Size, steps: Int) {
-  began = Clock.monotonic()
   var growth = Growth.new(Sequence(List.filled(count, 0.0)), size_limit: count)
   for _ in 0..steps { growth.step(toss) }
-  check(Clock.monotonic() - began < 10s, "the long run took under 10 seconds")
 
   var trial = growth.trial(steps - 10) else panic("that generation has been grown")
   for _ in 0..10 { trial.step(toss) }
@@ -110,19 +120,16 @@ fn grow_old(count: Size, steps: Int) {
 
 // A row is kept for many steps, and then cut from its tip, one symbol at a time.
 fn cut_old(count: Size, steps: Int) {
-  began = Clock.monotonic()
   var growth = Growth.new(Sequence(List.filled_by(count, at => at)), size_limit: count)
   for _ in 0..steps { growth.step(_ => :keep) }
   for _ in 0..count { growth.cut(growth.latest().tokens().size - 1) }
 
   check(growth.latest().number == steps and growth.latest().tokens().is_empty(), "all was cut")
   check(growth.generation(steps - 1)?.tokens().size == count, "the generation before is whole")
-  check(Clock.monotonic() - began < 10s, "the steps and the cuts took under 10 seconds")
 }
 
 // Each generation is tiny, so these cuts would only be slow if they went through the history.
 fn cut_every_winter(years: Int) {
-  began = Clock.monotonic()
   var growth = Growth.new(Sequence<Part>([:bud]), size_limit: 2)
   for _ in 0..years {
     growth.step(_ => :replace(Sequence<Part>([:bud, :bud])))
@@ -130,7 +137,6 @@ fn cut_every_winter(years: Int) {
   }
 
   check(growth.latest().number == years and "{growth.latest()}" == "bud", "one bud is left")
-  check(Clock.monotonic() - began < 10s, "the years of pruning took under 10 seconds")
 }
 
 type Floral = bud(Int) | stem | leaf | flower
@@ -155,7 +161,6 @@ fn whorl<S: Owned + Copy>(base: S, side: S, count: Size) -> Sequence<S> {
 
 // Each leaf asks what's ahead of the one stem that they all stand on.
 fn grow_flower_heads(leaves: Size) {
-  began = Clock.monotonic()
   head = whorl<Floral>(:stem, :leaf, leaves)
 
   var budding = Growth.new(head.then([:bud(1)]), size_limit: 2_000_000)
@@ -172,12 +177,10 @@ fn grow_flower_heads(leaves: Size) {
   var bare = Growth.new(head, size_limit: 2_000_000)
   bare.step(blossom)
   check(bare.latest().sequence() == head, "the leaves stayed with nothing ahead")
-  check(Clock.monotonic() - began < 10s, "the three flower heads took under 10 seconds")
 }
 
 // Each L looks past a T that stands between two whorls.
 fn look_past_whorls(leaves: Size) {
-  began = Clock.monotonic()
   start = whorl('S', 'L', leaves).join(whorl('T', 'L', leaves)).then(['F'])
   var growth = Growth.new(start, size_limit: 2_000_000), found = 0
   growth.step(site => {
@@ -189,12 +192,10 @@ fn look_past_whorls(leaves: Size) {
   })
 
   check(found == 2 * leaves, "every L found the F")
-  check(Clock.monotonic() - began < 10s, "looking past the T took under 10 seconds")
 }
 
 // Side branches add no time to looking ahead, whatever their shape, even if they hold turns.
-fn pass_any_side_branches(count: Size) {
-  began = Clock.monotonic()
+fn pass_any_side_branches(count: Size, deadline: Deadline) {
   turn = Sequence(['+'])
   for side in [turn, turn.then(['L']), Sequence<Char>([]).graft(turn), whorl('+', '+', 3)] {
     var node = Sequence(['S'])
@@ -208,7 +209,9 @@ fn pass_any_side_branches(count: Size) {
       found = stems.map(stem => stem.ahead_where(next => next != '+')?.symbol else '-')
       check(found == ['S', 'F', 'S', '-'], "each stem found what's ahead of it")
       check(stems.all(stem => stem.ahead()?.symbol == '+'), "a turn is just ahead of each stem")
-      check(Clock.monotonic() - began < 10s, "passing the side branches took under 10 seconds")
+
+      // If this were slow, the whole loop would take minutes.
+      deadline.check()
     }
   }
 }
@@ -217,11 +220,11 @@ fn main() {
   grow_wide(20)
   grow_long(2000)
   choose_deep(1_000_000)
-  find_descendants(1_000_000)
-  grow_old(count: 1000, steps: 5000)
-  cut_old(count: 1000, steps: 2000)
-  cut_every_winter(200_000)
-  pass_any_side_branches(50_000)
-  grow_flower_heads(leaves: 250_000)
-  look_past_whorls(leaves: 125_000)
+  timed("finding descendants", _ => find_descendants(1_000_000))
+  timed("a long run", _ => grow_old(count: 1000, steps: 5000))
+  timed("cutting an old row", _ => cut_old(count: 1000, steps: 2000))
+  timed("years of pruning", _ => cut_every_winter(200_000))
+  timed("passing side branches", deadline => pass_any_side_branches(50_000, deadline))
+  timed("growing flower heads", _ => grow_flower_heads(leaves: 250_000))
+  timed("looking past whorls", _ => look_past_whorls(leaves: 125_000))
 }
