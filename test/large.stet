@@ -21,19 +21,25 @@ fn timed<E>(job: Str, work: fn(Deadline) fails E) {
   deadline.check()
 }
 
-type Part = bud | stem(Int)
+// A bud has a vigor, and a stem counts the stems between it and the root.
+type Part = bud(Int) | stem(Int) | leaf | flower
 
-// Each bud forks in two, and each stem counts the stems between it and the root.
-fn fork(site: Site<Part>) -> Rewrite<Part> {
-  if site.symbol is not :bud { return :keep }
-
+// Returns the stem that grows in a bud's place.
+fn stem_for(site: Site<Part>) -> Sequence<Part> {
   height = if site.toward_root()?.symbol is some(:stem(below)) { below + 1 } else { 0 }
-  :replace(Sequence<Part>([:stem(height)]).branch([:bud]).then([:bud]))
+  Sequence<Part>([:stem(height)])
+}
+
+// Each bud forks in two, and loses no vigor.
+fn fork(site: Site<Part>) -> Rewrite<Part> {
+  if site.symbol is not :bud(_) { return :keep }
+
+  :replace(stem_for(site).branch([site.symbol]).then([site.symbol]))
 }
 
 fn grow_wide(steps: Int) {
   size = 4 * 2.pow(steps) - 3
-  var growth = Growth.new(Sequence<Part>([:bud]), size_limit: size)
+  var growth = Growth.new(Sequence<Part>([:bud(1)]), size_limit: size)
   for _ in 0..steps { growth.step(fork) }
 
   growth.step(fork) catch TooLarge(_) {}
@@ -75,7 +81,7 @@ fn grow_long(steps: Int) {
 
 // A rule folds a long list of chances into alternatives that are each nested in the one before.
 fn choose_deep(levels: Int) {
-  var growth = Growth.new(Sequence<Part>([:bud]), size_limit: 1)
+  var growth = Growth.new(Sequence<Part>([:bud(1)]), size_limit: 1)
   growth.step(_ => {
     var answer = Rewrite<Part>.replace(Sequence<Part>([:stem(7)]))
     for _ in 0..levels { answer = :one_of([(0.0, :cut), (1.0, answer)]) }
@@ -130,22 +136,19 @@ fn cut_old(count: Size, steps: Int) {
 
 // Each generation is tiny, so these cuts would only be slow if they went through the history.
 fn cut_every_winter(years: Int) {
-  var growth = Growth.new(Sequence<Part>([:bud]), size_limit: 2)
+  var growth = Growth.new(Sequence<Part>([:bud(1)]), size_limit: 2)
   for _ in 0..years {
-    growth.step(_ => :replace(Sequence<Part>([:bud, :bud])))
+    growth.step(_ => :replace(Sequence<Part>([:bud(1), :bud(1)])))
     growth.cut(1)
   }
 
-  check(growth.latest().number == years and "{growth.latest()}" == "bud", "one bud is left")
+  check(growth.latest().number == years and "{growth.latest()}" == "bud(1)", "one bud is left")
 }
 
-type Floral = bud(Int) | stem | leaf | flower
-
-// These are the rules of the README's first example.
-fn blossom(site: Site<Floral>) -> Rewrite<Floral> {
+// These are the rules of the README's first example, but for the stems' heights.
+fn blossom(site: Site<Part>) -> Rewrite<Part> {
   match site.symbol {
-    :bud(vigor) if vigor > 0 =>
-      :replace(Sequence<Floral>([:stem]).branch([:leaf]).then([:bud(vigor - 1)]))
+    :bud(vigor) if vigor > 0 => :replace(stem_for(site).branch([:leaf]).then([:bud(vigor - 1)]))
     :bud(_) => :one_of([(3.0, :replace(Sequence([:flower]))), (1.0, :cut)])
     :leaf if site.toward_root()?.ahead()?.symbol == :flower => :cut
     else => :keep
@@ -161,18 +164,18 @@ fn whorl<S: Owned + Copy>(base: S, side: S, count: Size) -> Sequence<S> {
 
 // Each leaf asks what's ahead of the one stem that they all stand on.
 fn grow_flower_heads(leaves: Size) {
-  head = whorl<Floral>(:stem, :leaf, leaves)
+  head = whorl<Part>(:stem(0), :leaf, leaves)
 
   var budding = Growth.new(head.then([:bud(1)]), size_limit: 2_000_000)
   budding.step(blossom)
   check(
-    budding.latest().sequence() == head.then([:stem]).branch([:leaf]).then([:bud(0)]),
+    budding.latest().sequence() == head.then([:stem(1)]).branch([:leaf]).then([:bud(0)]),
     "the leaves stayed below a bud",
   )
 
   var flowering = Growth.new(head.then([:flower]), size_limit: 2_000_000)
   flowering.step(blossom)
-  check("{flowering.latest()}" == "stem flower", "the leaves fell below a flower")
+  check("{flowering.latest()}" == "stem(0) flower", "the leaves fell below a flower")
 
   var bare = Growth.new(head, size_limit: 2_000_000)
   bare.step(blossom)
