@@ -1,8 +1,22 @@
 # lsystem
 
-A Stet package for L-systems. It grows bracketed sequences of your own symbols, by replacing every symbol at once, over and over. Rules can test parameters, look along the branches, pick among weighted alternatives and cut. Every generation is kept, and each symbol knows its parent and its descendants. Each has its own luck too, so you can go back, cut a limb, and see what the cut did.
+This is a Stet package for L-systems. An L-system starts from a short sequence of symbols, and replaces every symbol at once, over and over. A few rules, such as "a bud becomes a stem, a leaf and another bud", can then grow a whole tree. That makes it good for things that branch and repeat themselves, such as plants, river deltas and musical forms.
 
-Add it with `stet add PATH/TO/THIS/FOLDER plants/lsystem`, and then:
+You bring the symbols, a start and the rules. Brackets mark side branches, so `stem [ leaf ] bud` is a stem with a leaf on its side and a bud at its tip. Your rules can test a symbol's parameters, look along the branches, pick among weighted alternatives and cut. The package keeps every generation, for you to draw or play, and traces each symbol to its parent and its descendants. You can also go back, cut a limb, and see what the cut did.
+
+Start with the example below. Before you grow anything large, read [Pitfalls](#pitfalls) and [Costs and limits](#costs-and-limits).
+
+## Grow a first plant
+
+Make a program, and add the package to it:
+
+```sh
+stet new garden tool empty
+cd garden
+stet add PATH/TO/THIS/FOLDER plants/lsystem
+```
+
+Save this as src/main.stet, and run it with `stet run src/main.stet`. It prints four generations, and then where the flower came from.
 
 ```stet
 import plants/lsystem { Growth, Rewrite, Sequence, Site }
@@ -41,13 +55,15 @@ stem [ leaf ] stem flower
 flower came from flower, bud(0), bud(1), bud(2)
 ```
 
-demo/ is a larger example, which draws a cherry tree whose limbs thicken by a signal toward the root, and which flowers by a signal toward the tips. Build it with `stet build demo/main.stet -o tmp/cherry`, and run `tmp/cherry 7 > tmp/cherry.svg`, with any seed.
+demo/ is a larger example, which draws a cherry tree whose limbs thicken by a signal toward the root, and which flowers by a signal toward the tips. In this package's folder, build it with `stet build demo/main.stet -o tmp/cherry`, and run `tmp/cherry 7 > tmp/cherry.svg`, with any seed.
 
-## Using it
+## Guide
 
-**Write a sequence** with `Sequence(symbols)`, then `.then(symbols)` to go on along the axis and `.branch(symbols)` for a side branch. `.join` and `.graft` do the same with a whole sequence, for branches within branches. `Sequence.from_tokens` takes `:symbol(s)`, `:open` and `:close`, and fails with `Unbalanced` unless the brackets match.
+### Write a sequence
 
-**Brackets that you give as symbols make no branch.** A symbol can be anything, so whatever you give as one stays one. `Sequence("F[+F]G".char_list())` prints as `F [ + F ] G`, but it's six symbols in a row, and context and cuts treat it so. To read a textbook's string, turn its brackets into `:open` and `:close`:
+Begin with `Sequence(symbols)`. Then call `.then(symbols)` to go on along the axis, and `.branch(symbols)` for a side branch. `.join` and `.graft` do the same with a whole sequence, for branches within branches.
+
+`Sequence.from_tokens` takes a list of `:symbol(s)`, `:open` and `:close`, and fails with `Unbalanced` unless the brackets match. This program uses it to read a string as the textbooks write one:
 
 ```stet
 import plants/lsystem { Growth, Sequence, Token }
@@ -86,7 +102,9 @@ a cut at 3 leaves F [ + ] G
 F[+F is refused: the sequence ends inside 1 branch
 ```
 
-**Grow it** with `growth.step(rules)`. The rules are a function or a closure, and can differ in each step. For each symbol, they answer one of these:
+### Grow it
+
+`Growth.new(start, size_limit, seed)` begins a growth, and each `growth.step(rules)` adds a generation. The rules are a function or a closure, and can differ in each step. They're asked once about each symbol, in order, apart from those that a cut has removed. They give one of these answers:
 
 | Answer | What becomes of the symbol |
 |-|-|
@@ -96,13 +114,15 @@ F[+F is refused: the sequence ends inside 1 branch
 | `:cut_after(sequence)` | The same, and the sequence is left as a stump. |
 | `:one_of([(weight, answer), …])` | One answer is picked, in proportion to its weight, by the symbol's luck. Alternatives can be nested, and each level is picked independently. |
 
+An alternative of weight 0 is never picked.
+
 A branch with no symbols left loses its brackets. The start loses its empty branches too, when you give it to `Growth.new`, and the size limit, positions and parents all go by what's left. A sequence that you're only building keeps them.
 
-A step fails, and changes nothing, if the generation would have more than `size_limit` symbols and brackets (`TooLarge`), if weights are negative, NaN or have no finite total above 0 (`BadWeights`), or if your rules fail. Their failure reaches you as it is, so if a rule runs a growth of its own, catch that one's `TooLarge` and `BadWeights` in the rule, or they'll look like the step's.
+A step fails with `TooLarge` if the generation would have more than `size_limit` symbols and brackets. It fails with `BadWeights` if a list that it has to pick from has a negative or NaN weight, or no finite total above 0. If your rules fail, their failure reaches you as it is. A step that fails changes nothing.
 
-**Cut between steps** with `growth.cut(index)`, where the index is a symbol's position among the latest generation's symbols and brackets, from 0. It leaves just what a step would that cut that symbol and kept the others, but adds no generation. The latest, even if it's the start, keeps its number and reads as pruned from then on, to you and to the next step's rules. Positions after the cut close up, so a second cut uses the new ones. No symbol before it moves, so you can note several positions in a generation and cut from the highest down. Each symbol that's left keeps its parent and its luck. A cut at a bracket, or outside the generation, fails with `NoSymbol` and changes nothing. A cut takes time in proportion to the latest generation.
+### Look along the branches
 
-**Look around** from a `Site`, which is a symbol in its place. In `A [ B C ] [ D ] E`:
+A rule is given a `Site`, which is a symbol in its place. From there it can look at its context. In `A [ B C ] [ D ] E`, it sees these:
 
 | Call | Gives | From A | From D |
 |-|-|-|-|
@@ -110,11 +130,17 @@ A step fails, and changes nothing, if the generation would have more than `size_
 | `toward_tips()` | The symbols that stand on it | B, D, E | an empty list |
 | `ahead()` | The next on its own axis | E | none |
 
-Each gives sites, so a rule can look further by calling again. Each also has a form that looks past symbols such as turns, as in `toward_root_where(part => part is not :turn(_))`, and takes time for each symbol that it looks past. Side branches on the way add no time to looking ahead. `toward_tips()` enters each of them, so it's slow if thousands of leaves all ask it of one stem.
+Each call gives sites, so a rule can look further by calling again. Each also has a form that looks past symbols such as turns, as in `toward_root_where(part => part is not :turn(_))`.
 
-**Read the result** from `growth.latest()` or `growth.generation(number)`, where 0 is the start. A generation has `tokens()` to draw or play, `sites()` and `site(index)`. A site's `parent()` is the symbol of the generation before that it came from, and `ancestors()` goes back to the start. `descendants(number)` gives the symbols of that generation that came from it, in order, by two binary searches for each generation on the way. In its own generation that's itself, and the list is empty if its line has died out. It's none for an earlier generation, or one that hasn't been grown.
+### Read the result
 
-**Ask for random numbers** from any site of any generation, under any Int that you choose as a label:
+Get a generation from `growth.latest()` or `growth.generation(number)`, where 0 is the start. It has `tokens()` to draw or play, `sites()` for all its symbols, and `site(index)` for one. An index is a position among the generation's symbols and brackets, from 0.
+
+A site's `parent()` is the symbol of the generation before that it came from, and `ancestors()` goes back to the start. `descendants(number)` gives the symbols of that generation that came from it, in order. In its own generation that's itself, and the list is empty if its line has died out. It's none for an earlier generation, or one that hasn't been grown.
+
+### Ask for random numbers
+
+Any site of any generation gives random numbers, under any Int that you choose as a label:
 
 | Call | Gives |
 |-|-|
@@ -122,19 +148,17 @@ Each gives sites, so a rule can look further by calling again. Each also has a f
 | `whole_number(label, lowest, highest)` | An Int between the two, both included, evenly spread. It's none if the lowest is above the highest |
 | `bell_curve(label)` | A finite F64 from the bell curve of mean 0 and standard deviation 1 |
 
-The same question always gets the same answer, whether a rule asks or your drawing code does, and asking changes nothing. Different symbols, labels, kinds and seeds give unrelated numbers, and none is related to any pick. Other bounds under the same label don't, so use a label for each purpose.
+The same question always gets the same answer, whether a rule asks or your drawing code does, and asking changes nothing. Different symbols, labels, kinds and seeds give unrelated numbers, and none is related to any pick. Seeds may be small, or spread out, as the multiples of 0x9e3779b97f4a7c15 are.
 
-Numbers and picks come from the symbol's **luck**, which depends only on the seed and its line of descent: its first ancestor's place among the symbols of the start, and then, for each step, its place among the symbols that the parent's answer wrote. Brackets aren't counted, and a later cut changes no symbol's place. A kept symbol is in first place, so it has fresh luck in each generation. To keep an angle for life, put it in the symbol.
+Numbers and picks come from the symbol's **luck**, which depends only on the seed and its line of descent. That line is its first ancestor's place among the symbols of the start, and then, for each step, its place among the symbols that the parent's answer wrote. A kept symbol is in first place. Brackets aren't counted, and a later cut changes no symbol's place.
 
-Seeds may be small, or spread out, as the multiples of 0x9e3779b97f4a7c15 are. But a luck has only 64 bits, so **two symbols can repeat each other's luck** in two ways, under one seed or two. One is by rare chance, which first becomes likely among billions of symbols. The other is between seeds that were worked out to collide, which anyone who reads luck.stet can do.
+### Cut between steps
 
-History takes 32 bytes for each symbol or bracket of each generation, besides the tokens themselves and a few hundred bytes for each generation. To let it go in a long run, carry on with `Growth.new(growth.latest().sequence(), size_limit, new_seed)`, which starts new lines of descent.
+`growth.cut(index)` prunes the latest generation. It leaves just what a step would that cut that symbol and kept the others, but adds no generation. The latest, even if it's the start, keeps its number and reads as pruned from then on, to you and to the next step's rules. Each symbol that's left keeps its parent and its luck, and those that are removed are nobody's descendants. A cut at a bracket, or outside the generation, fails with `NoSymbol` and changes nothing.
 
-## Pruning trials
+### Try a cut and compare
 
-`growth.trial(number)` gives a separate growth as it stood at that generation, or none if that hasn't been grown. It has a copy of the generations up to that one, and the same seed and size limit. Given the same rules and cuts it grows just what the original grew, so any difference comes from what you did differently.
-
-**Each trial takes time and memory in proportion to all the history that it copies.** After 2,000 steps on 1,000 symbols, that's 2 million symbols for each trial, so trying each of the 1,000 cuts in a trial of its own takes hundreds of times as long as the growth did.
+`growth.trial(number)` gives a separate growth as it stood at that generation, or none if that hasn't been grown. It has a copy of the generations up to that one, and the same seed and size limit. Given the same rules and cuts it grows just what the original grew, so any difference comes from what you did differently. Here one limb is cut, and the other grows as it did:
 
 ```stet
 import plants/lsystem { Growth, Rewrite, Sequence, Site }
@@ -182,9 +206,43 @@ trial, bud at 2: []
 trial, bud at 4: [stem(4), stem(1), stem(2), bud, bud, stem(4), bud, bud, stem(3), stem(4), bud]
 ```
 
-- **Two trials compare at equal numbers of steps.** Each step gives every symbol fresh luck, even one that keeps it. `cut` takes no step, so the two growths above stay the same age.
-- **A trial has the cuts that were made before it was taken,** in its generation and the earlier ones. To repeat a later cut, make it again when the trial gets there.
-- **A cut still reaches other limbs through rules that look at context.** It doesn't change their luck, but a rule that looks toward the root or the tips may see something else, and give another answer.
+## Pitfalls
+
+**Brackets that you give as symbols make no branch.** A symbol can be anything, so whatever you give as one stays one. `Sequence("F[+F]G".char_list())` prints as `F [ + F ] G`, but it's six symbols in a row, and context and cuts treat it so. Turn a string's brackets into `:open` and `:close`, as `parse` does [above](#write-a-sequence).
+
+**A rule's failure can look like the step's.** If a rule runs a growth of its own, catch that one's `TooLarge` and `BadWeights` in the rule.
+
+**Positions after a cut close up,** so a second cut uses the new ones. No symbol before the cut moves, so you can note several positions in a generation and cut from the highest down.
+
+**A kept symbol has fresh luck in each generation.** To keep an angle for life, put it in the symbol.
+
+**One symbol's whole numbers under one label are related,** even if their bounds differ. Use a label for each purpose.
+
+**Two symbols can repeat each other's luck,** under one seed or two, since a luck has only 64 bits. One way is by rare chance, which first becomes likely among billions of symbols. The other is between seeds that were worked out to collide, which anyone who reads luck.stet can do.
+
+**The bell curve's last digits could change** in a later release of Stet, since it uses `ln` and `cos`. Picks and the other numbers only use the parts of `random` and `splitmix` that are promised to stay the same.
+
+**Two trials compare only at equal numbers of steps.** Each step gives every symbol fresh luck, even one that keeps it. `cut` takes no step, so the two growths in the example stay the same age.
+
+**A trial has only the cuts that were made before it was taken,** in its generation and the earlier ones. To repeat a later cut, make it again when the trial gets there.
+
+**A cut still reaches other limbs through rules that look at context.** It doesn't change their luck, but a rule that looks toward the root or the tips may see something else, and give another answer.
+
+## Costs and limits
+
+**The size limit doesn't bound memory.** It applies to each generation, and every generation is kept. History takes 32 bytes for each symbol or bracket, besides the tokens themselves, so 5,000 steps on 1,000 Ints take about 220 MB. Each generation also has an overhead, which can be much more than a few hundred bytes: one of 1,025 symbols takes some 7 KB more than one of 1,024. To let the history go in a long run, carry on with `Growth.new(growth.latest().sequence(), size_limit, new_seed)`, which starts new lines of descent.
+
+**Each trial takes time and memory in proportion to all the history that it copies.** After 2,000 steps on 1,000 symbols, that's 2 million symbols for each trial, so trying each of the 1,000 cuts in a trial of its own takes hundreds of times as long as the growth did.
+
+**A cut takes time in proportion to the latest generation,** however long the history is. Finding a symbol's descendants takes two binary searches for each generation on the way.
+
+**Looking past symbols takes time for each of them.** If every symbol looks past a long run with a `_where` call, a step's time grows with the square of that run. Side branches on the way add no time to looking ahead. But `toward_tips()` enters each of them, so it's slow if thousands of leaves all ask it of one stem.
+
+**Building from the tip toward the root is slow.** Grafting a growing sequence onto a new root, over and over, as in `tree = Sequence([root]).graft(tree)`, takes time that grows with the square of its size. To avoid that, list the tokens in order and call `from_tokens` once.
+
+**Your program proves again the claims that it relies on,** for its own symbols and rules, even if the package is published. That can add half a minute or so to a proof or a release.
+
+**A function that you export to Python has to catch the package's failures,** such as `TooLarge`, `BadWeights` and `NoSymbol`. Stet refuses to build one that passes them on.
 
 ## What's proved
 
