@@ -25,3 +25,4 @@ None.
 - One symbol's whole numbers under one label lie equally far along their ranges.
 - A trial can have trials of its own.
 - Picks and numbers don't get slower as a growth gets older.
+- A step that would be too large and also has bad weights is refused for the one that it meets first.

@@ -244,47 +244,56 @@ trial, bud at 4: [stem(4), stem(1), stem(2), bud, bud, stem(4), bud, bud, stem(3
 
 **A function that you export to Python has to catch the package's failures,** such as `TooLarge`, `BadWeights` and `NoSymbol`. Stet refuses to build one that passes them on.
 
-## What's proved
+## What's proved, and what's only tested
 
-- **Brackets** are balanced in every sequence and every generation, and no generation has an empty branch, not even the start. `Sequence`, `then`, `branch`, `join` and `graft` put symbols where they say.
-- **Context.** The calls that look toward the root, toward the tips and ahead give exactly the nearest wanted symbols on those paths, and never one in a sibling branch. paths.stet defines the paths. The tips come in order, which is proved for `toward_tips_where` and only tested for `toward_tips`.
-- **A step** writes exactly what your rules answer for each symbol, in order, less the empty branches. Every answer is about the generation before, so no rule sees what another wrote. Of a list of alternatives, it writes one whose weight is above 0. steps.stet defines a step.
-- **A rule's cut** leaves nothing of the rest of its branch but the stump, and removes no other symbol.
-- **A cut between steps** leaves the same symbols and brackets as a step that cuts that symbol and keeps the others. The symbols that are left are just those outside the limb, and each has the parent and the luck that it had. Those before the cut keep their positions. It adds no generation, and changes no earlier one. It's refused exactly when there's no symbol at that position, and then changes nothing. What's said here of brackets, context, descendants and the limit still holds afterward.
-- **Parents.** Each symbol's parent is the one that was kept or replaced to make it, and only those of the start have none. `ancestors` follows the parents all the way to the start.
-- **Descendants.** A symbol's descendants in a later generation are exactly the symbols that have it among their `ancestors`, in order and once each. In its own generation it's just itself. The answer is none exactly when the generation is an earlier one, or hasn't been grown.
-- **Luck.** In growths of one seed, symbols with the same line of descent have the same luck and give the same numbers, whatever their values, the limits, or what was done to other limbs.
-- **Numbers.** A fraction is at least 0 and under 1. A whole number is within its bounds, and is none exactly when the lowest is above the highest.
-- **Trials.** There's one for each generation that has been grown, and no other. It's an exact copy of the growth up to that generation, with the cuts made in it, whatever happened in later ones. Stepping or cutting a trial never changes the original, or the other way around.
-- **The limit.** No generation is over it, and `Growth.new` or a step only fails with `TooLarge` if the new generation wouldn't fit.
-- **History.** The start is what you gave, less its empty branches, unless you cut it. A step that fails changes nothing, and one that succeeds adds one generation and leaves the earlier ones alone. `latest`, `generation`, `site` and `sites` give what they say.
-- **Weights.** A step never picks from a list that has a negative or NaN weight, or no finite total above 0, and it refuses no other list. `BadWeights` has a symbol's index, and the whole of a bad list that your rules gave for it. A list inside an alternative of weight 0 is never the cause.
-- **No panics.** Building a sequence, printing, `Growth.new`, `step`, `cut`, `trial`, `latest`, `generation`, `site`, `sites`, `parent`, `ancestors`, `descendants`, the three kinds of number and the context calls always end, and never panic, if that's true of the functions that you pass them.
+A proof covers every input, and a test only those that it tries. In short, the shape of what grows is proved, and chance and speed are only tested.
 
-Where the proofs stop:
+### What's proved
 
-- The package is generic, so they're checked for symbols of Int, under rules that may give any answer (proved.stet, harms.stet and cut_harms.stet). The claims on the package's own functions are also checked for the demo's symbols, as far as it uses them.
-- What's said of your rules' answers, or of which symbols you want, only covers functions that change nothing and use no port.
-- What's said of `TooLarge` and `BadWeights` is about the step's own refusals, and not those that your rules fail with.
-- They don't say which alternative is picked, so it's only tested that picks follow a symbol's luck. Where there are alternatives, `TooLarge` and `BadWeights` are only proved to be right for some possible picks, which may not be the ones that were made.
-- They don't say how long a call takes, and any call can still run out of memory.
-- They assume what std and `random` claim.
+Brackets are balanced in every sequence and every generation, and no generation has an empty branch. The calls that build a sequence put symbols where they say. The calls that look toward the root, toward the tips and ahead give exactly the nearest wanted symbols on those paths, and never one in a sibling branch. `toward_tips_where` gives them in order.
 
-## What's only tested
+The start is what you gave, less its empty branches, unless you cut it. A step adds one generation, and leaves the earlier ones alone. It writes exactly what your rules answer for each symbol, in order, less the empty branches, and no rule sees what another wrote. Of a list of alternatives, it writes one whose weight is above 0. `latest`, `generation`, `site` and `sites` read back what was grown.
 
-- That alternatives are picked in proportion to their weights, by samples of up to 20 alternatives, that scaling the weights changes no pick, down to the smallest float, and that any place in a list of 70,000 can be picked.
-- That only the alternatives that are picked count toward the limit.
-- That picking an alternative whose own list is bad refuses the step, and doesn't pick another.
-- That a seed repeats, that each of its bits matters, and that the luck doesn't repeat in 300 generations. The picks and numbers of over 100 seeds are recorded, and they only use the parts of `random` and `splitmix` that are promised to stay the same from one release of Stet to the next. The bell curve also uses `ln` and `cos`, so its last digits could change.
-- That a trial regrows what the original grew, and that a limb picks the same when another is cut, in a step or between two, for 200 seeds. That each level of nesting is picked independently.
-- That fractions and whole numbers are evenly spread, up to the range of all the Ints, and that the bell curve has its shape, by samples of 100,000. That it's finite, at the extreme draws.
-- That different symbols, labels, kinds, seeds and picks are unrelated, by comparing them in pairs. That no luck repeats among seeds that are spread by a stride, with or without scrambling.
-- That the rules are asked once about each symbol, in order, and not about what's cut off. That a rule's own failure reaches you, and that rules which keep a count work too.
-- How sequences and failures print, and the numbers in `Unbalanced` and `TooLarge`.
-- That a program which imports the package can prove it for its own symbols and rules (test/importer.sh tries two kinds).
-- Size: test/large.stet grows a generation of 4 million tokens and 2,000 generations of a filament, picks through alternatives nested a million deep, finds the descendants of each of a million symbols, takes 5,000 steps on 1,000 symbols that each pick and ask for a number, and makes 1,000 cuts after 2,000 steps, in a few seconds in all.
-- That side branches add no time to `ahead` or `ahead_where`, even if they hold symbols that would be looked past. test/large.stet tries several shapes, and steps on flower heads of 250,000 leaves.
-- That a cut's time doesn't grow with the history: test/large.stet also cuts after each of 200,000 steps.
-- That the three programs on this page print what it shows (test/readme.sh).
+A step that fails changes nothing. No generation is over the limit, and `TooLarge` only comes if the new one wouldn't fit. A step never picks from a list of bad weights, and refuses no other list, nor one inside an alternative of weight 0. `BadWeights` has a symbol's index, and the whole of a bad list that your rules gave for it.
 
-Context, starts, steps, cuts, alternatives, parents, descendants and lines of descent are also compared with a slow model on real trees (tests/model.tests), which would catch a mistake in the definitions that the proofs use.
+A rule's cut leaves nothing of the rest of its branch but the stump, and removes no other symbol. A cut between steps leaves the same symbols and brackets as a step that makes just that cut. Each symbol that's left has the parent and the luck that it had, and those before the cut keep their positions. Such a cut adds no generation, and changes no earlier one. It's refused exactly when there's no symbol at that position, and then changes nothing. What's said here of brackets, context, descendants and the limit still holds afterward.
+
+Each symbol's parent is the one that was kept or replaced to make it, and only those of the start have none. `ancestors` follows the parents all the way to the start. A symbol's descendants in a later generation are exactly those that have it as an ancestor, in order and once each, and in its own generation it's just itself. There's no answer exactly when the generation is an earlier one, or hasn't been grown.
+
+In growths of one seed, symbols with the same line of descent have the same luck and give the same numbers, whatever their values, the limits, or what was done to other limbs. A fraction is at least 0 and under 1. A whole number is within its bounds, and is none exactly when the lowest is above the highest.
+
+There's a trial for each generation that has been grown, and for no other. It's an exact copy of the growth up to that generation, with the cuts made in it. Stepping or cutting a trial never changes the original, or the other way around.
+
+Every call in the guide ends, and never panics, if that's true of the functions that you pass it. So does printing.
+
+### Where the proofs stop
+
+The package is generic, so the proofs are checked for symbols of Int, under rules that may give any answer. The claims on the package's own functions are also checked for the demo's symbols, as far as it uses them. All of them assume what std and `random` claim. They don't say how long a call takes, and any call can still run out of memory.
+
+What's said of your rules' answers, or of which symbols you want, only covers functions that change nothing and use no port. What's said of `TooLarge` and `BadWeights` is about the step's own refusals, and not those that your rules fail with.
+
+The proofs don't say which alternative is picked. So where there are alternatives, `TooLarge` and `BadWeights` are only proved to be right for some possible picks, which may not be the ones that were made.
+
+### What's only tested
+
+It's only tested that picks follow a symbol's luck, and are in proportion to the weights at any scale and any level of nesting. The same goes for what follows from a pick: only what's picked counts toward the limit, picking an alternative whose own list is bad refuses the step, a trial regrows what the original grew, and a limb picks the same when another is cut.
+
+Samples of up to 100,000 show that fractions and whole numbers are evenly spread, that the bell curve has its shape, and that different symbols, labels, kinds, seeds and picks are unrelated. Other tests show that the bell curve is finite at the extreme draws, and that no luck repeats in a long growth, or among seeds that are spread in the usual ways. The picks and numbers of over 100 seeds are recorded, so a change to them would be noticed.
+
+Tests also check that the rules are asked once about each symbol that isn't cut off, in order, that a rule's own failure reaches you, and that rules which keep a count work. They check the order of `toward_tips`, how sequences and failures print, and the numbers in `Unbalanced` and `TooLarge`.
+
+Speed is tested by test/large.stet, which takes a few seconds. Among other things, it grows a generation of 4 million symbols and brackets, steps on flower heads of 250,000 leaves, picks through alternatives nested a million deep, and cuts after each of 200,000 steps. It would notice if side branches slowed looking ahead, or if a long history slowed picks or cuts. Two more scripts check that the three programs on this page print what it shows, and that a program which imports the package can prove it for two kinds of symbol.
+
+Last, context, starts, steps, cuts, alternatives and ancestry are compared with a slow model that works on real trees. That would catch a mistake in the definitions that the proofs use.
+
+## Run the tests and proofs
+
+In this package's folder, run these. A change has to pass the last two.
+
+```sh
+stet test                       # The quick tests take a few seconds.
+stet prove --thorough           # The proofs take a few minutes the first time.
+stet test --thorough --scripts  # This tries more inputs, and runs the scripts in test/.
+```
+
+The tests are in tests/, and the slow model is tests/model.tests. Most claims stand at the top of the function that they're about, in terms that paths.stet and steps.stet define. The rest are in proofs/, where proofs/harms/ says what must never happen to your plant. `stet prove --list-claims` lists them with their verdicts.
