@@ -246,7 +246,7 @@ trial, bud at 4: [stem(4), stem(1), stem(2), bud, bud, stem(4), bud, bud, stem(3
 
 ## What's proved, and what's only tested
 
-A proof covers every input, and a test only those that it tries. In short, the shape of what grows is proved, and chance and speed are only tested.
+A proof covers every input, and a test only those that it tries. In short, the shape and ancestry of what grows are proved. Speed is only tested, and so is the fairness of picks and random numbers.
 
 ### What's proved
 
@@ -264,7 +264,7 @@ In growths of one seed, symbols with the same line of descent have the same luck
 
 There's a trial for each generation that has been grown, and for no other. It's an exact copy of the growth up to that generation, with the cuts made in it. Stepping or cutting a trial never changes the original, or the other way around.
 
-Every call in the guide ends, and never panics, if that's true of the functions that you pass it. So does printing.
+Every call in the guide ends, and never panics, if that's true of the functions that you pass it. The same goes for printing.
 
 ### Where the proofs stop
 
