@@ -103,9 +103,11 @@ pub fn Sequence.graft(take self, take side: Sequence<S>) -> Sequence<S> {
   tokens.push(:close)
 
   // The front keeps its depths. Users' programs prove this again, and the steps keep that short.
-  proof depth_within(tokens, front, 0)
-  prove depth(tokens, front.size) == 0
-  prove depth(tokens, front.size + 1) == 1
+  proof {
+    depth_within(tokens, front, 0)
+    prove depth(tokens, front.size) == 0
+    prove depth(tokens, front.size + 1) == 1
+  }
 
   // The side branch lies one level deeper than it did, until the last bracket closes it.
   proof {
